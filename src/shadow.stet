@@ -1,0 +1,73 @@
+// The machine's memory between tests. It has two layers: the image that a fresh machine starts
+// with, which never changes, and a sparse shadow table of the words that tests have changed since.
+// So a fresh machine costs no more than an empty table.
+//
+// The globals have the lowest addresses. A heap block is a header word that holds its size, or 0
+// once it's freed, and then its elements. Addresses are never reused.
+import ./suite { TestId }
+
+pub type Address = Size
+
+// A test can't turn a pointer into a number or back, so it can't see where a block was put, and it
+// can only reach a block by following pointers from a global.
+pub type Word = number(Int) | pointer(Address)
+
+pub const zero: Word = :number(0)
+
+// What one test did to one word.
+pub data Touch {
+  block: Address?,  // This is none for a global.
+  before: Word,
+  after: Word,
+  read_at: Size? = none,  // The line that first read `before`. Reading its own write doesn't count.
+  written_at: Size? = none,  // The line that last wrote it, unless the block is new.
+}
+
+// What one test did to memory, in the order in which it first touched each word. The blocks that it
+// allocated lie between `heap_start` and `heap_end`, and only the reachable ones have touches.
+pub data Trace { touches: Map<Address, Touch>, heap_start: Address, heap_end: Address }
+
+pub data Leftover { value: Word, changed_by: TestId }
+
+pub type Shadow { pub readonly leftovers: Map<Address, Leftover>, pub readonly heap_end: Address }
+
+pub fn Shadow.fresh(image: [Word]) -> Shadow { Shadow { leftovers: Map(), heap_end: image.size } }
+
+pub fn fresh_value(image: [Word], address: Address) -> Word {
+  if address < image.size { image[address] } else { zero }
+}
+
+pub fn Shadow.value(self, image: [Word], address: Address) -> Word {
+  leftover = @leftovers.get(address) else return fresh_value(image, address)
+  leftover.value
+}
+
+pub fn Shadow.last_changer(self, address: Address) -> TestId? {
+  @leftovers.get(address)?.changed_by
+}
+
+// Applies what a test did, and blames it for the words that it left changed.
+pub fn Shadow.record(edit self, image: [Word], test: TestId, trace: Trace) {
+  // Each word ends up as the test left it.
+  claim every address: Address {
+    @value(image, address)
+      == (trace.touches.get(address)?.after else (old self).value(image, address))
+  }
+
+  // A word that has its earlier value keeps its earlier blame. Any other is blamed on this test.
+  claim every address: Address {
+    if @value(image, address) == (old self).value(image, address) {
+      @last_changer(address) == (old self).last_changer(address)
+    } else {
+      @last_changer(address) == test
+    }
+  }
+
+  for address, touch in trace.touches {
+    if touch.after != @value(image, address) {
+      @leftovers[address] = Leftover { value: touch.after, changed_by: test }
+    }
+  }
+
+  @heap_end = trace.heap_end
+}
