@@ -28,6 +28,8 @@ fn run_at(suite: Suite, image: [Word], shadow: Shadow, entry: Size) -> Run {
 
 pub fn Machine.all_tests(self) -> List<TestId> { List.filled_by(@suite.tests.size, test => test) }
 
+pub fn Machine.name(self, test: TestId) -> Str { @suite.tests[test].name }
+
 pub fn Machine.fresh(self) -> Shadow { Shadow.fresh(@image) }
 
 // Runs a test, but doesn't keep what it leaves behind.
