@@ -52,3 +52,14 @@ pub fn Machine.outcomes(self, order: [TestId]) -> List<Outcome> {
   for test in order { outcomes.push(@run(edit shadow, test).outcome) }
   outcomes
 }
+
+// Runs the tests on a fresh machine, and returns what they leave behind.
+pub fn Machine.after(self, order: [TestId]) -> Shadow {
+  var shadow = @fresh()
+  for test in order { _ = @run(edit shadow, test) }
+  shadow
+}
+
+pub fn Machine.passes(self, shadow: Shadow, test: TestId) -> Bool {
+  @probe(shadow, test).outcome is :passed
+}

@@ -1,0 +1,103 @@
+// Confirms a dependency by running the victim with and without its polluter, and finds the variable
+// that makes the difference. However a search came by its suspicion, this has the last word.
+import ./machine { Machine }
+import ./processor { Outcome }
+import ./shadow { Address, Shadow, Trace, Word }
+import ./suite { TestId }
+import ./variable { Variable, variable_at }
+
+// An order, and the outcome of its last test.
+pub data Trial { order: List<TestId>, outcome: Outcome }
+
+// A change that the polluter left behind and the victim read.
+pub data Leak { variable: Variable, before: Word, after: Word, written_at: Size, read_at: Size }
+
+pub data Dependency {
+  polluter: TestId,
+  victim: TestId,
+  polluted: Trial,
+  control: Trial,
+  leak: Leak,
+}
+
+// Whether the run command would print this outcome last, if it were given this order.
+spec fn reproduces(machine: Machine, trial: Trial) -> Bool {
+  machine.outcomes(trial.order).last() == trial.outcome
+}
+
+pub spec fn is_confirmed(machine: Machine, dependency: Dependency) -> Bool {
+  Dependency { polluter, victim, polluted, control, .. } = dependency
+  reproduces(machine, polluted)
+    and reproduces(machine, control)
+    and (polluted.outcome is :passed) != (control.outcome is :passed)
+    and control.order.last() == victim
+    and polluted.order == control.order[..control.order.size - 1] + [polluter, victim]
+}
+
+fn run_trial(machine: Machine, take order: List<TestId>) -> Trial {
+  outcome = machine.outcomes(order).last() else panic("an order ends with its victim")
+  Trial { order, outcome }
+}
+
+// Returns the dependency if running the polluter between the earlier tests and the victim changes
+// the victim's result.
+pub fn confirm(
+  machine: Machine,
+  earlier: [TestId],
+  polluter: TestId,
+  victim: TestId,
+) -> Dependency? {
+  claim if result is some(dependency) { is_confirmed(machine, dependency) }
+
+  polluted = run_trial(machine, earlier + [polluter, victim])
+  control = run_trial(machine, earlier + [victim])
+  if (polluted.outcome is :passed) == (control.outcome is :passed) { return none }
+  leak = find_leak(machine, machine.after(earlier), polluter, victim)
+  Dependency { polluter, victim, polluted, control, leak }
+}
+
+// The victim may read many of the polluter's changes, most of them harmless. With none of them it
+// gets one result and with all of them the other, so a binary search finds one that tips it.
+fn find_leak(machine: Machine, start: Shadow, polluter: TestId, victim: TestId) -> Leak {
+  var polluted = copy start
+  written = machine.run(edit polluted, polluter).trace
+  victim_run = machine.probe(polluted, victim)
+  suspects = victim_run.trace.touches.filter_map((address, touch) => {
+    is_changed =
+      address < written.heap_start and touch.before != start.value(machine.image, address)
+    if is_changed and touch.read_at is not none { address } else { none }
+  })
+
+  var too_few = 0, enough = suspects.size
+  while enough - too_few > 1 {
+    count = (too_few + enough) / 2
+    var partial = copy start
+    partial.record(machine.image, polluter, keeping_only(written, suspects[..count]))
+    if machine.passes(partial, victim) == (victim_run.outcome is :passed) {
+      enough = count
+    } else {
+      too_few = count
+    }
+  }
+
+  address = suspects[enough - 1]
+  change = written.touches[address]
+  Leak {
+    variable: variable_at(victim_run.trace, address),
+    before: change.before,
+    after: change.after,
+    written_at: change.written_at else panic("a word only changes if it's written"),
+    read_at: victim_run.trace.touches[address].read_at else panic("each suspect was read"),
+  }
+}
+
+// Returns the trace without its changes to other older words. Its new blocks stay, since the
+// changes that are kept may point to them.
+fn keeping_only(trace: Trace, addresses: [Address]) -> Trace {
+  kept = Set.of(addresses)
+  Trace {
+    touches: trace.touches.filter((address, _) => address >= trace.heap_start or kept.has(address)),
+    heap_start: trace.heap_start,
+    heap_end: trace.heap_end,
+  }
+}
