@@ -1,0 +1,50 @@
+import ./helpers { boot }
+
+// Returns the polluters of the suite's first test, and how many orders it took to find them.
+fn search(text: Str) -> (List<TestId>, Int) {
+  machine = boot(text)
+  var tried = 0
+  polluters = Survey.new(machine).polluters_of(machine, 0, edit tried)
+  (polluters, tried)
+}
+
+test "no order is tried for a restored value, a word that isn't read, or a test's own change" {
+  expect search("""
+    global a; global b
+    test victim; store b, 0; load r0, b; load r0, a; store a, 1; expect r0 == 0; end
+    test tidy; load r0, a; store a, 5; store a, r0; end
+    test unrelated; store b, 5; end
+    """)
+    == ([], 0)
+}
+
+test "one order settles all the tests that look the same to the victim" {
+  var text = "global shared; global own; test victim; load r0, shared; expect r0 != 1; end"
+  for n in 1..=6 {
+    text.add("; test t{n}; store shared, {n % 2 + 1}; store own, {n}; end")
+  }
+
+  expect search(text) == ([2, 4, 6], 2)
+}
+
+test "tests that differ only in a word that the victim reads once it's polluted are told apart" {
+  expect search("""
+    global is_cached; global value
+    test victim; load r0, is_cached; if r0 == 0 goto done; load r0, value; expect r0 == 1; done:; end
+    test right; store is_cached, 1; store value, 1; end
+    test wrong; store is_cached, 1; store value, 2; end
+    test missing; store is_cached, 1; end
+    test unseen; store value, 2; end
+    """)
+    == ([2, 3], 3)
+}
+
+test "tests that leave the same pointer to different contents are told apart" {
+  expect search("""
+    global cache
+    test victim; load r0, cache; load r0, r0[0]; expect r0 == 1; end
+    test wrong; alloc r0, 1; store r0[0], 2; store cache, r0; end
+    test right; alloc r0, 1; store r0[0], 1; store cache, r0; end
+    """)
+    == ([2], 2)
+}
