@@ -3,6 +3,7 @@ import cli
 import io
 import system
 import ./assembler { assemble }
+import ./finder
 import ./machine { Machine, SetupFailed }
 import ./report
 import ./suite { TestId }
@@ -10,6 +11,7 @@ import ./tokens { SyntaxError }
 
 // Finds tests that depend on memory left behind by other tests.
 type Command =
+  | find(suite: cli.File)                    // report each dependency, with an order that shows it
   | run(suite: cli.File, tests: List<Text>)  // run these tests, or all, in order on a fresh machine
 
 Command is cli.Cli
@@ -29,6 +31,12 @@ fn load(file: cli.File) -> Machine {
 
 fn print(output: Str) {
   io.write_stdout(output) catch e { fail Failure.output_lost("the output is incomplete: {e}") }
+}
+
+fn find(machine: Machine) -> u8 {
+  verdicts = finder.find(machine)
+  print(report.findings_text(machine, verdicts))
+  if verdicts.all(verdict => verdict.dependencies.is_empty()) { 0 } else { 1 }
 }
 
 fn order_named(machine: Machine, names: [Text]) -> List<TestId> {
@@ -56,6 +64,7 @@ fn report_error(exit_code: u8, message: Str) -> u8 {
 fn main() -> u8 {
   command = cli.read<Command>("pollution") catch e { return cli.report(e) }
   match command {
+    :find(suite) => find(load(suite))
     :run(suite, tests) => run(load(suite), tests)
   } catch failure {
     match failure {

@@ -73,3 +73,86 @@ test "lost output exits with 3" with scenarios {
     expect process.wait_for_exit(1m) == 3
   })
 }
+
+// Runs find on a suite in which `;` may stand for a line break.
+fn find_in(text: Str) -> CommandResult {
+  write_file("s", text.replace(";", "\n"))
+  run_command("find s")
+}
+
+test "find reports the polluter, the victim, the variable and both orders" with scenarios {
+  with_tool(() => {
+    expect run_command("find shop") == CommandResult {
+      exit_code: 1,
+      stdout: """
+        confirmed: fails_fast pollutes retries_by_default
+          variable: retries, changed from 3 to 0 at line 21, read at line 32
+          order:    fails_fast retries_by_default
+                    -> retries_by_default fails at line 33: 0 == 3 is false
+          control:  retries_by_default
+                    -> retries_by_default passes
+
+        confirmed: exports_are_tax_free pollutes charges_tax
+          variable: config[0], changed from 20 to 0 at line 45, read at line 38
+          order:    exports_are_tax_free charges_tax
+                    -> charges_tax fails at line 39: 0 == 20 is false
+          control:  charges_tax
+                    -> charges_tax passes
+
+        confirmed: shows_profile needs logs_in
+          variable: session, changed from 0 to pointer@7 at line 51, read at line 55
+          order:    logs_in shows_profile
+                    -> shows_profile passes
+          control:  shows_profile
+                    -> shows_profile fails at line 56: 0 isn't a pointer
+
+        7 tests, 7 suggested orders tried, 3 dependencies confirmed
+
+        """,
+    }
+  })
+}
+
+test "find exits with 0 if nothing is confirmed, but mentions a test that's broken" with scenarios {
+  with_tool(() => {
+    expect find_in("")
+      == CommandResult { stdout: "0 tests, 0 suggested orders tried, 0 dependencies confirmed\n" }
+    expect find_in("test t; pop r0; end") == CommandResult {
+      stdout: """
+        alone: t fails at line 2: the stack is empty
+        1 test, 0 suggested orders tried, 0 dependencies confirmed
+
+        """,
+    }
+  })
+}
+
+test "a lock that's left held is found, though its victim never ends" with scenarios {
+  with_tool(() => {
+    found = find_in("""
+      limit 1000; global lock
+      test a; store lock, 1; end
+      test b; wait:; load r0, lock; if r0 != 0 goto wait; end
+      """)
+    expect found.stdout.starts_with(
+      "confirmed: a pollutes b\n  variable: lock, changed from 0 to 1"
+    )
+    expect found.stdout.contains("-> b fails at line 8: it ran out of steps\n")
+  })
+}
+
+test "a freed block deep in a list is named by both ends of its route" with scenarios {
+  with_tool(() => {
+    found = find_in("""
+      global list
+      setup; more:; alloc r1, 2; store r1[1], r0; set r0, r1; add r2, r2, 1; if r2 < 21 goto more
+        store list, r0; end
+      func last; load r1, list; more:; set r0, r1; load r1, r0[1]; if r1 != 0 goto more; end
+      test a; call last; free r0; end
+      test b; call last; end
+      """)
+    expect found.stdout.lines()[1]
+      == "  variable: the block at list[1][1][1][1]...12 more..."
+        + "[1][1][1][1], freed at line 20, used at line 15"
+  })
+}

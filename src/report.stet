@@ -1,8 +1,14 @@
 // The words that the program prints.
+import ./dependency { Dependency, Leak, Trial }
+import ./finder { Verdict }
 import ./machine { Machine }
 import ./processor { Fault, Outcome }
 import ./shadow { Word }
 import ./suite { TestId }
+import ./variable { Variable }
+
+// A long route, as through a linked list, is shown by this many indexes at each end.
+const route_end_size = 4
 
 fn word_text(word: Word) -> Text {
   match word {
@@ -32,4 +38,67 @@ pub fn outcome_text(machine: Machine, test: TestId, outcome: Outcome) -> Text {
     :passed => "{machine.name(test)} passes"
     :failed(line, fault) => "{machine.name(test)} fails at line {line}: {fault_text(fault)}"
   }
+}
+
+fn indexes_text(indexes: [Int]) -> Text { indexes.map(index => "[{index}]").join("") }
+
+fn variable_text(machine: Machine, variable: Variable) -> Text {
+  name = machine.suite.globals[variable.global].name
+  hidden = variable.indexes.size - 2 * route_end_size
+  route = if hidden <= 1 {
+    name + indexes_text(variable.indexes)
+  } else {
+    start = indexes_text(variable.indexes.first_items(route_end_size))
+    "{name}{start}...{hidden} more...{indexes_text(variable.indexes.last_items(route_end_size))}"
+  }
+
+  if variable.is_header { "the block at {route}" } else { route }
+}
+
+fn leak_text(machine: Machine, leak: Leak) -> Text {
+  name = variable_text(machine, leak.variable)
+  if leak.variable.is_header {
+    return "{name}, freed at line {leak.written_at}, used at line {leak.read_at}"
+  }
+
+  change = "from {word_text(leak.before)} to {word_text(leak.after)}"
+  "{name}, changed {change} at line {leak.written_at}, read at line {leak.read_at}"
+}
+
+fn add_trial(edit output: Text, machine: Machine, label: Str, victim: TestId, trial: Trial) {
+  output.add("  {label.pad_end(10)}{trial.order.map(test => machine.name(test)).join(" ")}\n")
+  output.add("            -> {outcome_text(machine, victim, trial.outcome)}\n")
+}
+
+fn add_dependency(edit output: Text, machine: Machine, dependency: Dependency) {
+  (polluter, victim) = (machine.name(dependency.polluter), machine.name(dependency.victim))
+  if dependency.polluted.outcome is :passed {
+    output.add("confirmed: {victim} needs {polluter}\n")
+  } else {
+    output.add("confirmed: {polluter} pollutes {victim}\n")
+  }
+
+  output.add("  variable: {leak_text(machine, dependency.leak)}\n")
+  add_trial(edit output, machine, "order:", dependency.victim, dependency.polluted)
+  add_trial(edit output, machine, "control:", dependency.victim, dependency.control)
+  output.add("\n")
+}
+
+pub fn findings_text(machine: Machine, verdicts: [Verdict]) -> Text {
+  var output = ""
+  for verdict in verdicts {
+    for dependency in verdict.dependencies { add_dependency(edit output, machine, dependency) }
+  }
+
+  for test, verdict in verdicts {
+    if verdict.dependencies.is_empty() and verdict.alone is not :passed {
+      output.add("alone: {outcome_text(machine, test, verdict.alone)}\n")
+    }
+  }
+
+  tried = verdicts.sum(verdict => verdict.orders_tried).with_noun("suggested order")
+  confirmed = verdicts.sum(verdict => verdict.dependencies.size)
+  output.add("{verdicts.size.with_noun("test")}, {tried} tried, ")
+  output.add("{confirmed.with_noun("dependency", "dependencies")} confirmed\n")
+  output
 }
