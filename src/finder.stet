@@ -4,7 +4,9 @@ import ./dependency { Dependency, confirm, is_confirmed }
 import ./machine { Machine }
 import ./pairs { Survey }
 import ./processor { Outcome }
+import ./shrink { shrink }
 import ./suite { TestId }
+import ./sweep { Sweep }
 
 // What was learned about one test.
 pub data Verdict {
@@ -18,19 +20,41 @@ pub fn find(machine: Machine) -> List<Verdict> {
   claim every verdict in result { all_confirmed(machine, verdict.dependencies) }
 
   survey = Survey.new(machine)
-  parallel.map(machine.all_tests(), victim => investigate(machine, survey, victim))
+  tests = machine.all_tests()
+  sweeps = [Sweep.new(machine, tests), Sweep.new(machine, tests.reversed())]
+  parallel.map(tests, victim => investigate(machine, survey, sweeps, victim))
 }
 
 spec fn all_confirmed(machine: Machine, dependencies: [Dependency]) -> Bool {
   every dependency in dependencies { is_confirmed(machine, dependency) }
 }
 
-fn investigate(machine: Machine, survey: Survey, victim: TestId) -> Verdict {
+fn investigate(machine: Machine, survey: Survey, sweeps: [Sweep], victim: TestId) -> Verdict {
   claim all_confirmed(machine, result.dependencies)
 
   var dependencies = List<Dependency>(), orders_tried = 0
   for polluter in survey.polluters_of(machine, victim, edit orders_tried) {
     dependencies.push(confirm(machine, [], polluter, victim) else panic("a run is repeatable"))
+  }
+
+  passes_alone = survey.passes_alone(victim)
+  for sweep in sweeps {
+    step = sweep.steps[victim]
+    if step.passed == passes_alone { continue }
+
+    // If the victim read from a known polluter, a longer order would most likely repeat that
+    // report.
+    polluters = Set.of(dependencies.map(dependency => dependency.polluter))
+    if step.sources.any(source => polluters.has(source)) { continue }
+
+    var earlier = shrink(sweep.history(victim), order => {
+      orders_tried += 1
+      machine.passes(machine.after(order), victim) != passes_alone
+    })
+
+    polluter = earlier.pop() else panic("the victim's result differs from its result alone")
+    if polluters.has(polluter) { continue }
+    dependencies.push(confirm(machine, earlier, polluter, victim) else panic("each test is needed"))
   }
 
   Verdict { alone: survey.solos[victim].outcome, dependencies, orders_tried }

@@ -1,0 +1,59 @@
+import ./helpers { boot }
+
+// Returns the order that's reported for each dependency.
+fn orders(text: Str) -> List<Text> {
+  machine = boot(text)
+  find(machine).flat_map(verdict => verdict.dependencies.map(dependency => {
+    dependency.polluted.order.map(test => machine.name(test)).join(" ")
+  }))
+}
+
+test "a polluter is found even if a cleaner hides it in both directions" {
+  expect orders("""
+    global g
+    test polluter; store g, 1; end
+    test cleaner; store g, 0; end
+    test victim; load r0, g; expect r0 == 0; end
+    """)
+    == ["polluter victim"]
+}
+
+test "a value is followed through the tests that pass it on, in either direction" {
+  tests: List<Str> = [
+    "test first; store a, 1; end",
+    "test noise; load r0, n; add r0, r0, 1; store n, r0; end",
+    "test second; load r0, n; load r0, a; store b, r0; end",
+    "test victim; load r0, n; load r0, b; expect r0 == 0; end",
+  ]
+
+  ordered = if each(false, true) { tests.reversed() } else { tests }
+  expect orders("global a; global b; global n; {ordered.join(";")}") == ["first second victim"]
+}
+
+test "a pool that runs out takes just as many tests as it has places" {
+  var text =
+    "global free = 3; func lease; load r0, free; expect r0 > 0; sub r0, r0, 1; store free, r0; end"
+  for name in ["a", "b", "c", "d"] { text.add("; test {name}; call lease; end") }
+  expect orders(text) == ["d c b a", "a b c d"]
+}
+
+test "a test that puts back only half of what another changed is part of the order" {
+  expect orders("""
+    global x; global y
+    test both; store x, 1; store y, 1; end
+    test half; store x, 0; end
+    test victim; load r0, x; load r1, y; expect r0 == r1; end
+    """)
+    == ["both half victim"]
+}
+
+test "a test that saves and restores a leftover isn't blamed for it" {
+  expect orders("""
+    global x; global y
+    test a; store x, 1; end
+    test b; store y, 1; end
+    test tidy; load r0, x; store x, 7; store x, r0; end
+    test victim; load r0, x; load r1, y; and r0, r0, r1; expect r0 == 0; end
+    """)
+    == ["a b victim"]
+}
