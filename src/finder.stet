@@ -6,12 +6,13 @@ import ./pairs { Survey }
 import ./processor { Outcome }
 import ./shrink { shrink }
 import ./suite { TestId }
-import ./sweep { Sweep }
+import ./sweep { LeftoverRead, Sweep }
 
 // What was learned about one test.
 pub data Verdict {
   alone: Outcome,
   dependencies: List<Dependency>,  // This test is the victim of each.
+  unconfirmed: LeftoverRead?,  // If it's nobody's victim, this is the first leftover that it read.
   orders_tried: Int,  // This leaves out its run alone, and the runs that confirm a dependency.
 }
 
@@ -57,5 +58,7 @@ fn investigate(machine: Machine, survey: Survey, sweeps: [Sweep], victim: TestId
     dependencies.push(confirm(machine, earlier, polluter, victim) else panic("each test is needed"))
   }
 
-  Verdict { alone: survey.solos[victim].outcome, dependencies, orders_tried }
+  leftovers = sweeps.filter_map(sweep => sweep.steps[victim].first_leftover)
+  unconfirmed: LeftoverRead? = if dependencies.is_empty() { leftovers.first() } else { none }
+  Verdict { alone: survey.solos[victim].outcome, dependencies, unconfirmed, orders_tried }
 }

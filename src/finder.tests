@@ -57,3 +57,13 @@ test "a test that saves and restores a leftover isn't blamed for it" {
     """)
     == ["a b victim"]
 }
+
+test "a word that has its fresh value again isn't a leftover" {
+  verdicts = find(boot("""
+    global g
+    test polluter; store g, 1; end
+    test cleaner; store g, 0; end
+    test reader; load r0, g; end
+    """))
+  expect verdicts.all(verdict => verdict.unconfirmed is none)
+}

@@ -11,10 +11,15 @@ import ./tokens { SyntaxError }
 
 // Finds tests that depend on memory left behind by other tests.
 type Command =
-  | find(suite: cli.File)                    // report each dependency, with an order that shows it
+  | find(suite: cli.File, FindOptions)       // report each dependency, with an order that shows it
   | run(suite: cli.File, tests: List<Text>)  // run these tests, or all, in order on a fresh machine
 
+data FindOptions {
+  unconfirmed: Bool,  // also list the tests that read a leftover, but kept their result
+}
+
 Command is cli.Cli
+FindOptions is cli.Cli
 
 type Failure = bad_input(Text) | output_lost(Text)
 
@@ -33,9 +38,9 @@ fn print(output: Str) {
   io.write_stdout(output) catch e { fail Failure.output_lost("the output is incomplete: {e}") }
 }
 
-fn find(machine: Machine) -> u8 {
+fn find(machine: Machine, options: FindOptions) -> u8 {
   verdicts = finder.find(machine)
-  print(report.findings_text(machine, verdicts))
+  print(report.findings_text(machine, verdicts, options.unconfirmed))
   if verdicts.all(verdict => verdict.dependencies.is_empty()) { 0 } else { 1 }
 }
 
@@ -64,7 +69,7 @@ fn report_error(exit_code: u8, message: Str) -> u8 {
 fn main() -> u8 {
   command = cli.read<Command>("pollution") catch e { return cli.report(e) }
   match command {
-    :find(suite) => find(load(suite))
+    :find(suite, options) => find(load(suite), options)
     :run(suite, tests) => run(load(suite), tests)
   } catch failure {
     match failure {

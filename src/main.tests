@@ -156,3 +156,20 @@ test "a freed block deep in a list is named by both ends of its route" with scen
         + "[1][1][1][1], freed at line 20, used at line 15"
   })
 }
+
+test "harmless reads of leftovers are listed on request, and aren't confirmed" with scenarios {
+  with_tool(() => {
+    summary = "4 tests, 1 suggested order tried, 0 dependencies confirmed\n"
+    expect find_in("""
+      global g
+      test a; store g, 1; end
+      test reader; load r0, g; end
+      test cleaner; store g, 0; end
+      test tidy; store g, 5; store g, 0; end
+      """)
+      == CommandResult { stdout: summary }
+    expect run_command("find s --unconfirmed") == CommandResult {
+      stdout: "unconfirmed: reader reads g at line 6, left changed by a\n{summary}",
+    }
+  })
+}

@@ -5,6 +5,7 @@ import ./machine { Machine }
 import ./processor { Fault, Outcome }
 import ./shadow { Word }
 import ./suite { TestId }
+import ./sweep { LeftoverRead }
 import ./variable { Variable }
 
 // A long route, as through a linked list, is shown by this many indexes at each end.
@@ -84,13 +85,23 @@ fn add_dependency(edit output: Text, machine: Machine, dependency: Dependency) {
   output.add("\n")
 }
 
-pub fn findings_text(machine: Machine, verdicts: [Verdict]) -> Text {
+fn leftover_text(machine: Machine, reader: TestId, leftover: LeftoverRead) -> Text {
+  name = variable_text(machine, leftover.variable)
+  source = machine.name(leftover.changed_by)
+  "{machine.name(reader)} reads {name} at line {leftover.line}, left changed by {source}"
+}
+
+pub fn findings_text(machine: Machine, verdicts: [Verdict], lists_unconfirmed: Bool) -> Text {
   var output = ""
   for verdict in verdicts {
     for dependency in verdict.dependencies { add_dependency(edit output, machine, dependency) }
   }
 
   for test, verdict in verdicts {
+    if lists_unconfirmed and verdict.unconfirmed is some(leftover) {
+      output.add("unconfirmed: {leftover_text(machine, test, leftover)}\n")
+    }
+
     if verdict.dependencies.is_empty() and verdict.alone is not :passed {
       output.add("alone: {outcome_text(machine, test, verdict.alone)}\n")
     }

@@ -1,10 +1,15 @@
 // Runs the whole suite in one order, and notes whose leftovers each test reads. This finds the
 // dependencies that take several tests to bring about.
 import ./machine { Machine }
+import ./shadow { Shadow, Trace, fresh_value }
 import ./suite { TestId }
+import ./variable { Variable, variable_at }
+
+// A read of a word that doesn't have its fresh value.
+pub data LeftoverRead { variable: Variable, changed_by: TestId, line: Size }
 
 // A test's sources are the last changers of the words that it read.
-pub data Step { passed: Bool, sources: List<TestId> }
+pub data Step { passed: Bool, sources: List<TestId>, first_leftover: LeftoverRead? }
 
 pub type Sweep { order: List<TestId>, pub readonly steps: Map<TestId, Step> }
 
@@ -19,11 +24,28 @@ pub fn Sweep.new(machine: Machine, take order: List<TestId>) -> Sweep {
       }
     }
 
-    steps[test] = Step { passed: run.outcome is :passed, sources: sources.keys() }
+    steps[test] = Step {
+      passed: run.outcome is :passed,
+      sources: sources.keys(),
+      first_leftover: first_leftover(machine, shadow, run.trace),
+    }
+
     shadow.record(machine.image, test, run.trace)
   }
 
   Sweep { order, steps }
+}
+
+fn first_leftover(machine: Machine, shadow: Shadow, trace: Trace) -> LeftoverRead? {
+  for address, touch in trace.touches {
+    line = touch.read_at else continue
+    changed_by = shadow.last_changer(address) else continue
+    if touch.before != fresh_value(machine.image, address) {
+      return LeftoverRead { variable: variable_at(trace, address), changed_by, line }
+    }
+  }
+
+  none
 }
 
 // Returns the victim's sources, their sources and so on, in the sweep's order. If just those run,
