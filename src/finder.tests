@@ -1,4 +1,6 @@
+import ./assembler { assemble }
 import ./helpers { boot }
+import ./model { Plan }
 
 // Returns the order that's reported for each dependency.
 fn orders(text: Str) -> List<Text> {
@@ -66,4 +68,57 @@ test "a word that has its fresh value again isn't a leftover" {
     test reader; load r0, g; end
     """))
   expect verdicts.all(verdict => verdict.unconfirmed is none)
+}
+
+fn check_dependency(plan: Plan, dependency: Dependency) {
+  Dependency { polluter, victim, polluted, control, leak } = dependency
+  expect plan.passes(polluted.order) == (polluted.outcome is :passed)
+  expect plan.passes(control.order) == (control.outcome is :passed)
+  expect polluted.order.last_items(2) == [polluter, victim]
+  expect Set.of(polluted.order).size == polluted.order.size
+
+  earlier = polluted.order[..polluted.order.size - 1]
+  for dropped in earlier {
+    expect plan.passes(polluted.order.filter(test => test != dropped)) == plan.passes([victim])
+  }
+
+  expect plan.changes(earlier, leak.variable.global, leak.variable.indexes, leak.variable.is_header)
+}
+
+// Returns the dependencies that were found, once the model has agreed with them.
+fn check_against_model(plan: Plan) -> List<Dependency> {
+  verdicts = find(Machine.boot(assemble(plan.text())))
+  tests: List<TestId> = List.filled_by(verdicts.size, test => test)
+  for victim, verdict in verdicts {
+    alone = plan.passes([victim])
+    expect (verdict.alone is :passed) == alone
+    for dependency in verdict.dependencies {
+      expect dependency.victim == victim
+      check_dependency(plan, dependency)
+    }
+
+    pairs = verdict.dependencies.filter(dependency => dependency.polluted.order.size == 2)
+    expect pairs.map(dependency => dependency.polluter)
+      == tests.filter(test => test != victim and plan.passes([test, victim]) != alone)
+    if plan.passes(tests[..victim + 1]) != alone
+        or plan.passes(tests[victim..].reversed()) != alone {
+      expect not verdict.dependencies.is_empty()
+    }
+  }
+
+  verdicts.flat_map(verdict => verdict.dependencies)
+}
+
+test "the finder agrees with trying every pair on a plain model" (seed: u64) {
+  _ = check_against_model(Plan.random(seed))
+}
+
+test "it agrees on enough suites to meet every kind of dependency many times" {
+  set_time_limit(120s)
+  var found = List<Dependency>()
+  for seed in 0..3000 { found.append(check_against_model(Plan.random(u64(seed)))) }
+  expect found.count(dependency => dependency.polluted.order.size > 2) >= 100
+  expect found.count(dependency => dependency.polluted.outcome is :passed) >= 100
+  expect found.count(dependency => dependency.leak.variable.is_header) >= 100
+  expect found.count(dependency => not dependency.leak.variable.indexes.is_empty()) >= 100
 }
