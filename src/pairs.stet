@@ -72,13 +72,20 @@ fn Survey.suspects(self, machine: Machine, victim: TestId) -> List<TestId> {
   suspects.keys()
 }
 
-// Returns the leftovers in the words that a trace read, by address.
+// Returns the leftovers in the words that a trace read, by address. It goes through the smaller of
+// the two tables, so that one large test doesn't slow the search for every other.
 fn view(shadow: Shadow, trace: Trace) -> List<(Address, Word)> {
-  var seen = List<(Address, Word)>()
-  for address, leftover in shadow.leftovers {
-    if trace.touches.get(address)?.read_at is not none { seen.push((address, leftover.value)) }
+  var seen = if shadow.leftovers.size <= trace.touches.size {
+    shadow.leftovers.filter_map((address, _) => seen_at(shadow, trace, address))
+  } else {
+    trace.touches.filter_map((address, _) => seen_at(shadow, trace, address))
   }
 
   seen.sort_by(entry => entry.0)
   seen
+}
+
+fn seen_at(shadow: Shadow, trace: Trace, address: Address) -> (Address, Word)? {
+  if trace.touches.get(address)?.read_at is none { return none }
+  (address, (try shadow.leftovers.get(address)).value)
 }
