@@ -1,6 +1,8 @@
 // Turns a suite's text into a Suite. The first pass finds every name, so that the second can
 // assemble an instruction that uses one before its definition.
-import ./suite { Global, Instruction, Operation, Operator, Place, Register, Suite, Test }
+import ./suite {
+  Global, Instruction, Operation, Operator, Place, Register, StepLimit, Suite, Test, max_step_limit,
+}
 import ./tokens { SyntaxError, Tokens, register_named }
 
 // The names of one kind, each with the position that it stands for.
@@ -100,8 +102,8 @@ fn Outline.declare(edit self, keyword: Str, edit tokens: Tokens) {
     "limit" => {
       if @has_limit { fail tokens.error("there's already a limit") }
       @has_limit = true
-      @suite.step_limit = tokens.number()
-      if @suite.step_limit < 1 { fail tokens.error("the limit has to be at least 1") }
+      @suite.step_limit = StepLimit.of(tokens.number())
+        else fail tokens.error("the limit has to be from 1 to {max_step_limit}")
     }
     else => fail tokens.error("expected global, test, func, setup or limit")
   }

@@ -57,7 +57,8 @@ test "a bad declaration is refused with its line" {
   expect refusal("test t\nend\ntest t\nend") == "3: there's already a test named t"
   expect refusal("setup\nend\nsetup\nend") == "3: there's already a setup"
   expect refusal("limit 5\nlimit 5") == "2: there's already a limit"
-  expect refusal("limit 0") == "1: the limit has to be at least 1"
+  expect refusal("limit 0") == "1: the limit has to be from 1 to 1000000000"
+  expect refusal("limit 9223372036854775807") == "1: the limit has to be from 1 to 1000000000"
   expect refusal("\ntest t\nret") == "2: this has no 'end'"
   expect refusal("test t\ntest u\nend") == "1: this has no 'end'"
   expect refusal("test t\nx:\nx:\nend") == "3: there's already a label named x"

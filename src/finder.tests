@@ -1,3 +1,5 @@
+import random
+import ./report
 import ./assembler { assemble }
 import ./helpers { boot }
 import ./model { Plan }
@@ -121,4 +123,56 @@ test "it agrees on enough suites to meet every kind of dependency many times" {
   expect found.count(dependency => dependency.polluted.outcome is :passed) >= 100
   expect found.count(dependency => dependency.leak.variable.is_header) >= 100
   expect found.count(dependency => not dependency.leak.variable.indexes.is_empty()) >= 100
+}
+
+// Any text is either refused or searched to the end, and nothing on the way may panic.
+fn search_and_report(text: Str) -> Bool {
+  machine = Machine.boot(assemble(text)) catch _ { return false }
+  report.findings_text(machine, find(machine), true).ends_with("confirmed\n")
+}
+
+const shop: [u8] = embed "../examples/shop.suite"
+
+test "a damaged suite doesn't crash the finder" (position: u16, new_byte: u8?) {
+  var text = copy shop
+  at = Int(position) % text.size
+  if new_byte is some(byte) { text[at] = byte } else { text.truncate(at) }
+  _ = search_and_report(text.utf8_lossy())
+}
+
+// R stands for a register, X for an operand and G for a global.
+const instruction_forms: List<Text> = [
+  "set R, X", "add R, X, X", "mul R, X, X", "div R, X, X", "rem R, X, X", "alloc R, X", "free R",
+  "load R, G", "load R, G", "load R, R[X]", "store G, X", "store G, R", "store R[X], X", "push X",
+  "pop R", "if X != X goto top", "if X < X goto top", "call f", "ret", "expect X == X",
+]
+
+fn random_body(edit rng: random.Rng) -> Text {
+  numbers = [0, 0, 1, 1, 2, -1, Int.min_value(), Int.max_value()]
+  var body = "load r0, g0\ntop:\n"
+  for _ in 0..rng.below(6) {
+    for byte in instruction_forms[rng.below(instruction_forms.size)].bytes {
+      body.add(match byte {
+        'X' if rng.below(3) > 0 => "{numbers[rng.below(numbers.size)]}"
+        'X' | 'R' => "r{rng.below(2)}"
+        'G' => "g{rng.below(2)}"
+        else => "{Char(byte)}"
+      })
+    }
+
+    body.add("\n")
+  }
+
+  body + "end\n"
+}
+
+test "tests made of random instructions don't crash the finder" {
+  set_time_limit(120s)
+  var rng = random.new(1)
+  for _ in 0..3000 {
+    var text = "limit 60\nglobal g0\nglobal g1\nfunc f\n{random_body(edit rng)}"
+    text.add("setup\nalloc r0, 2\nstore r0[0], r0\nstore g0, r0\nend\n")
+    for test in 0..8 { text.add("test t{test}\n{random_body(edit rng)}") }
+    expect search_and_report(text)
+  }
 }

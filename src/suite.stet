@@ -3,6 +3,10 @@
 pub const register_count = 16
 pub const default_step_limit = 1_000_000
 
+// Each word that a test allocates takes a step, so this also keeps addresses from overflowing.
+pub const max_step_limit = 1_000_000_000
+
+pub type StepLimit = Int where 1 <= it <= max_step_limit
 pub type Register = u8 where it < register_count
 pub type Operand = register(Register) | number(Int)
 
@@ -50,5 +54,5 @@ pub data Suite {
   tests: List<Test> = [],
   setup: Size? = none,
   code: List<Instruction> = [],
-  step_limit: Int = default_step_limit,
+  step_limit: StepLimit = default_step_limit,
 }
