@@ -23,6 +23,9 @@ expect_exit 0 "$PROGRAM" run shop.suite logs_in shows_profile
 expect_exit 1 "$PROGRAM" run shop.suite shows_profile
 expect_text out "shows_profile fails at line 56: 0 isn't a pointer"
 
+expect_exit 1 "$PROGRAM" find shop.suite
+expect_text out "confirmed: fails_fast pollutes retries_by_default"
+
 expect_exit 2 "$PROGRAM" run missing
 expect_text err 'no such file or folder'
 

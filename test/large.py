@@ -1,0 +1,66 @@
+#!/usr/bin/env python3
+"""Searches large suites with the built program, and replays printed orders in new processes."""
+import os
+import re
+import subprocess
+
+TRIAL = re.compile(r"^  (?:order|control): +(.*)\n +-> (.*)$", re.MULTILINE)
+COUNTER = "global count;func bump;load r0, count;add r0, r0, 1;store count, r0;end;"
+
+
+def pollution(*arguments):
+    done = subprocess.run([os.environ["PROGRAM"], *arguments], capture_output=True, text=True)
+    assert done.stderr == "", done.stderr
+    return done
+
+
+def search(suite, confirmed):
+    """Returns the report for a suite in which ; stands for a line break."""
+    with open("large.suite", "w") as file:
+        file.write(suite.replace(";", "\n"))
+
+    found = pollution("find", "large.suite")
+    assert found.returncode == 1, found.returncode
+    trials = TRIAL.findall(found.stdout)
+    assert len(trials) == 2 * confirmed, found.stdout[-200:]
+    for order, outcome in trials[:4] + trials[-4:]:
+        replayed = pollution("run", "large.suite", *order.split()).stdout.splitlines()[-1]
+        assert replayed == outcome, (order, outcome, replayed)
+
+    return found.stdout
+
+
+def many_tests_need_few_orders():
+    """Each test has a global of its own, but one in a hundred writes to its neighbor's."""
+    report = search("".join(
+        f"global g{n};test t{n};load r0, g{n};expect r0 == 0;store g{n + (n % 100 == 0)}, 1;end;"
+        for n in range(100_000)), confirmed=1000)
+    assert "100,000 tests, 1,000 suggested orders tried" in report
+
+
+def a_shared_counter_does_not_hide_a_chain():
+    bodies = {100: "store a, 1", 2000: "load r1, a;store b, r1", 4000: "load r1, b;expect r1 == 0"}
+    report = search(COUNTER + "global a;global b;" + "".join(
+        f"test t{n};call bump;{bodies.get(n, '')};end;" for n in range(5000)), confirmed=1)
+    assert "order:    t100 t2000 t4000\n" in report
+
+
+def a_pool_runs_out():
+    """Of 300 tests, the last 236 fail going forward, and the first 236 going backward."""
+    report = search(COUNTER + "".join(
+        f"test t{n};call bump;expect r0 <= 64;end;" for n in range(300)), confirmed=472)
+    assert {len(order.split()) for order, _ in TRIAL.findall(report)} == {64, 65}
+
+
+def one_word_of_many_is_named():
+    report = search("""global table;setup;alloc r0, 150000;store table, r0;end
+        test fill;load r0, table;next:;store r0[r1], 1;add r1, r1, 1;if r1 < 150000 goto next;end
+        test sum;load r0, table;next:;load r2, r0[r1];add r3, r3, r2;add r1, r1, 1
+        if r1 < 150000 goto next;expect r3 <= 77777;end""", confirmed=1)
+    assert "variable: table[77777], changed from 0 to 1" in report
+
+
+many_tests_need_few_orders()
+a_shared_counter_does_not_hide_a_chain()
+a_pool_runs_out()
+one_word_of_many_is_named()
