@@ -49,6 +49,12 @@ pub fn confirm(
 ) -> Dependency? {
   claim if result is some(dependency) { is_confirmed(machine, dependency) }
 
+  // A real difference is never turned down.
+  claim if result is none {
+    (machine.outcomes(earlier + [polluter, victim]).last() is some(:passed))
+      == (machine.outcomes(earlier + [victim]).last() is some(:passed))
+  }
+
   polluted = run_trial(machine, earlier + [polluter, victim])
   control = run_trial(machine, earlier + [victim])
   if (polluted.outcome is :passed) == (control.outcome is :passed) { return none }
