@@ -13,6 +13,30 @@
 2. Every printed order reproduces its stated outcome from a fresh machine.
 3. A test that restores a value before finishing isn't blamed for changing it.
 4. The variable that's named is one that the polluter left changed, and that the victim then read.
-5. No victim is missed whose result changes after one other test, or in a run of the whole suite.
+5. No victim is missed whose result changes after one other test, or when the whole suite runs
+   forward or backward.
 6. A printed order is short: without any one of its other tests, the problem goes away.
-7. No suite can crash or hang the finder. A test that misbehaves just fails.
+7. No suite can crash or hang the finder. A test that misbehaves just fails. (A suite can still need
+   more memory than the computer has, which ends the program with 102.)
+
+## Other rules
+- To restore a pointer is to put back the same pointer. An equal copy of its block counts as a change.
+- In an order of three or more tests, the one just before the victim is called the polluter, though
+  all of them are needed.
+- A victim gets a report for each test that pollutes it single-handed, and at most one longer order
+  for each direction of the suite. It gets no longer order from a run in which it read a word left by
+  a polluter that's already reported, so search again after mending that one.
+- Each report names one variable: a change that tips the victim's result, when it's added to the
+  polluter's changes that the victim read earlier. Others may be needed too.
+- A heap word is named by the route that its reader took, as in `config[0]`. A route of ten or more
+  indexes is shown by its first and last four. Freeing a shared block counts as changing it.
+- Reports are sorted by the victim's place in the suite, and are the same on every run.
+- A test that fails alone and is nobody's victim gets an `alone:` line, and doesn't affect `find`'s
+  exit code.
+- `--unconfirmed` gives one line for a test that isn't a victim: the first leftover that it reads in
+  the forward run, or else in the backward one.
+- The count of suggested orders leaves out the runs of each test alone, the two runs of the whole
+  suite, and the runs that confirm a dependency and find its variable.
+- `run` may be given the same test twice, but `find` never repeats a test in an order.
+- A setup that fails makes the suite a bad one, with exit code 2. It has the same step limit as a test.
+- A name has ASCII letters, digits and underscores, and doesn't start with a digit.
