@@ -1,0 +1,128 @@
+// The text of random suites that use the whole machine: nested and cyclic blocks of several sizes,
+// loops, recursion, the stack and a step limit that's often reached. There are few words and few
+// values, so that tests often meet each other's leftovers.
+import random
+
+// `tree` and `alias` share a block, which points back to `tree`'s. `list` is three blocks long.
+const shared_part = """
+  global a; global b = 2; global tree; global alias; global list
+  setup
+    alloc r0, 3; alloc r1, 2; alloc r2, 4; alloc r3, 1
+    store r0[1], r1; store r0[2], 1; store r1[1], r2; store r2[1], r0; store r2[3], 2
+    store tree, r0; store alias, r2; call prepend; call prepend; call prepend
+  end
+  func prepend; alloc r5, 2; load r6, list; store r5[1], r6; store list, r5; end
+  func length; set r4, 0; load r5, list
+    next:; if r5 == 0 goto done; add r4, r4, 1; load r5, r5[1]; goto next; done:
+  end
+  func triangle; set r4, 0; if r0 > 0 goto next; ret
+    next:; push r0; sub r0, r0, 1; call triangle; pop r0; add r4, r4, r0
+  end
+  """
+
+// A place is a global and the indexes to follow from it.
+const number_places: List<Text> = [
+  "a", "a", "a", "b", "b", "b", "tree 0", "tree 2", "tree 1 0", "tree 1 1 0", "alias 0", "alias 3",
+  "alias 1 0", "list 0", "list 1 1 0",
+]
+
+const pointer_places: List<Text> = ["tree", "tree 1", "tree 1 1", "alias", "list", "list 1", "a"]
+
+// N is a place that starts with a number and P one that mostly starts with a pointer. Each is the
+// same throughout a phrase, and M and Q are others of their kinds. K is a small number, X any
+// number, O an operator, R a relation and L the phrase's own label.
+const phrases: List<Text> = [
+  "store N, K",
+  "store N, K; store M, K",
+  "load r0, N; store M, r0",
+  "load r0, N; add r0, r0, 1; store N, r0",
+  "load r0, N; add r0, r0, 1; store N, r0; expect r0 != K",
+  "load r0, N; load r1, M; O r0, r0, r1; store N, r0",
+  "load r0, N; O r0, X, r0; O r0, r0, X; expect r0 R X",
+  "load r0, N; expect r0 != K",
+  "load r0, N; expect r0 R K",
+  "load r0, N; load r1, M; add r0, r0, r1; expect r0 != K",
+  "load r0, N; load r1, M",
+  "load r0, N; if r0 R K goto L; store M, K; L:",
+  "load r0, N; if r0 != K goto L; ret; L:",
+  "load r0, N; push r0; store N, 77; pop r1; store N, r1",
+  "load r0, N; store N, 77; load r1, M; expect r1 != K; store N, r0",
+  "load r0, N; if r0 == K goto L; push 1; L:; pop r0",
+  "L:; load r0, N; if r0 == 3 goto L",
+  "load r0, N; call triangle; store M, r4",
+  "load r0, N; alloc r1, r0; store P, r1",
+  "load r0, P; load r1, N; load r1, r0[r1]",
+  "load r0, P; set r1, 2; L:; sub r1, r1, 1; store r0[r1], K; if r1 > 0 goto L",
+  "load r0, P; store Q, r0",
+  "load r0, P; load r1, Q; expect r0 != r1",
+  "load r0, P; free r0",
+  "load r0, P; alloc r1, 3; store P, r1; store r1[0], K; store P, r0",
+  "alloc r0, 4; alloc r1, 1; alloc r2, 2; store r0[1], r2; store r2[1], r0; store r2[0], K; store P, r0",
+  "alloc r0, 2; alloc r1, 2; store r0[1], r1; store P, r0; free r1",
+  "call prepend",
+  "call length; expect r4 != K",
+]
+
+fn pick(edit rng: random.Rng, choices: [Text]) -> Text { choices[rng.below(choices.size)] }
+
+// A suite uses just a few places, or its tests would seldom share one.
+type Places { numbers: List<Text>, pointers: List<Text> }
+
+// Returns the instructions that lead to a place, and then how the last one spells it.
+fn route(place: Str) -> (Text, Text) {
+  var steps = "", spelling = ""
+  for word in place.words() {
+    if not spelling.is_empty() { steps.add("load r9, {spelling}; ") }
+    spelling = if spelling.is_empty() { copy word } else { "r9[{word}]" }
+  }
+
+  (steps, spelling)
+}
+
+fn random_phrase(edit rng: random.Rng, places: Places, label: Str) -> Text {
+  routes = [places.numbers, places.numbers, places.pointers, places.pointers].map(
+    choices => route(pick(edit rng, choices))
+  )
+
+  var text = ""
+  for instruction in pick(edit rng, phrases).split(';') {
+    var filled = ""
+    for byte in instruction.bytes {
+      if "NMPQ".find(byte) is some(at) {
+        text.add(routes[at].0)
+        filled.add(routes[at].1)
+        continue
+      }
+
+      filled.add(match byte {
+        'K' => "{rng.below(5)}"
+        'X' => pick(edit rng, ["-1", "0", "3", "-7", "{Int.min_value()}", "{Int.max_value()}"])
+        'O' => pick(edit rng, ["add", "sub", "mul", "div", "rem", "and", "or", "xor"])
+        'R' => pick(edit rng, ["==", "!=", "<", "<=", ">", ">="])
+        'L' => copy label
+        else => "{Char(byte)}"
+      })
+    }
+
+    text.add("{filled}; ")
+  }
+
+  text
+}
+
+pub fn random_suite(seed: u64) -> Text {
+  var rng = random.new(seed)
+  places = Places {
+    numbers: List.filled_by(2 + rng.below(3), _ => pick(edit rng, number_places)),
+    pointers: List.filled_by(2, _ => pick(edit rng, pointer_places)),
+  }
+
+  var text = "limit {50 + rng.below(40)}; {shared_part}\n"
+  for test in 0..2 + rng.below(6) {
+    text.add("test t{test}; ")
+    for phrase in 0..1 + rng.below(3) { text.add(random_phrase(edit rng, places, "l{phrase}")) }
+    text.add("end\n")
+  }
+
+  text.replace(";", "\n")
+}

@@ -1,0 +1,210 @@
+// A second machine, slow and obvious, that follows README.md and uses nothing of the real one's. It
+// runs a suite straight from its text, keeps every word of every block in one table, and words its
+// own outcomes. The text has to be valid, with no comments and with spaces around each relation.
+
+type Value = number(Int) | block(Size)
+
+// A block's `liveness` is 1 until it's freed.
+type Cell = global(Text) | element(block: Size, index: Int) | liveness(block: Size)
+
+pub type Memory { cells: Map<Cell, Value> = Map(), block_sizes: List<Int> = [] }
+
+pub type Reference {
+  lines: List<List<Text>>,  // Each line is split into words.
+  pub readonly tests: List<Text> = [],
+  limit: Int = 1_000_000,
+  fresh: Memory = Memory {},
+}
+
+// One run of one test.
+pub type Execution {
+  pub readonly memory: Memory,
+  pub readonly failure: Text? = none,
+  steps: Int = 0,
+  line: Size,
+  registers: Map<Text, Value> = Map(),
+  stack: List<Value> = [],
+  callers: List<Size> = [],
+}
+
+type Failed { reason: Text }
+
+pub fn Reference.new(text: Str) -> Reference {
+  spaced = text.replace(",", " ").replace("[", " ").replace("]", " ")
+  var reference = Reference { lines: spaced.lines().map(words_of) }
+  for words in copy reference.lines {
+    match words {
+      ["limit", steps] => reference.limit = number_in(steps)
+      ["global", name] => reference.fresh.cells[:global(name)] = :number(0)
+      ["global", name, "=", n] => reference.fresh.cells[:global(name)] = :number(number_in(n))
+      ["test", name] => reference.tests.push(name)
+      else => {}
+    }
+  }
+
+  if reference.lines.any(words => words == ["setup"]) {
+    setup = reference.execute(reference.fresh, ["setup"])
+    expect setup.failure is none
+    reference.fresh = setup.memory
+  }
+
+  reference
+}
+
+pub fn words_of(line: Str) -> List<Text> { line.words().map(word => copy word) }
+
+fn number_in(word: Str) -> Int { word.to_int() else panic("the suite is valid") }
+
+// Returns the number of the first line below `start` that has just these words.
+fn Reference.line_of(self, words: [Text], start: Size = 0) -> Size {
+  start + 1 + (@lines[start..].find_where(line => line == words) else panic("the suite is valid"))
+}
+
+fn Reference.label_line(self, label: Str, from: Size) -> Size {
+  previous_end = @lines[..from].find_last_where(words => words == ["end"]) else 0
+  @line_of(["{label}:"], previous_end)
+}
+
+fn Reference.execute(self, take memory: Memory, heading: [Text]) -> Execution {
+  var execution = Execution { memory, line: @line_of(heading) }
+  execution.proceed(self) catch e { execution.failure = e.reason }
+  execution
+}
+
+// Runs the order on a fresh machine, and returns the run of its last test.
+pub fn Reference.run(self, order: [Text]) -> Execution {
+  @execute(@after(order[..order.size - 1]), ["test", order[order.size - 1]])
+}
+
+fn Reference.after(self, order: [Text]) -> Memory {
+  var memory = copy @fresh
+  for test in order { memory = @execute(memory, ["test", test]).memory }
+  memory
+}
+
+// Returns what the program should print for the order's last test.
+pub fn Reference.outcome(self, order: [Text]) -> Text {
+  (test, execution) = (order[order.size - 1], @run(order))
+  reason = execution.failure else return "{test} passes"
+  "{test} fails at line {execution.line}: {reason}"
+}
+
+fn Execution.proceed(edit self, suite: Reference) {
+  loop {
+    @line += 1
+    words = suite.lines[@line - 1]
+    if words.is_empty() or words[0].ends_with(":") { continue }
+    @spend(1, suite.limit)
+    match words {
+      ["ret"] | ["end"] => @line = @callers.pop() else return
+      ["set", to, a] => @registers[to] = @value(a)
+      ["load", to, name] => @registers[to] = @load(:global(name))
+      ["load", to, block, index] => @registers[to] = @load(@element(block, index))
+      ["store", name, a] => @store(:global(name), @value(a))
+      ["store", block, index, a] => @store(@element(block, index), @value(a))
+      ["alloc", to, a] => @registers[to] = @alloc(@number(a), suite.limit)
+      ["free", register] => @store(:liveness(@live(@block(register))), :number(0))
+      ["push", a] => @stack.push(@value(a))
+      ["pop", to] => @registers[to] = @stack.pop() else fail Failed { reason: "the stack is empty" }
+      ["goto", label] => @line = suite.label_line(label, @line)
+      ["if", a, relation, b, "goto", label] => if @holds(a, relation, b) {
+        @line = suite.label_line(label, @line)
+      }
+      ["call", name] => {
+        @callers.push(@line)
+        @line = suite.line_of(["func", name])
+      }
+      ["expect", a, relation, b] => if not @holds(a, relation, b) {
+        (left, right) = (@memory.show(@value(a)), @memory.show(@value(b)))
+        fail Failed { reason: "{left} {relation} {right} is false" }
+      }
+      [operator, to, a, b] => @registers[to] = :number(compute(operator, @number(a), @number(b)))
+      else => panic("the suite is valid")
+    }
+  }
+}
+
+fn Execution.spend(edit self, steps: Int, limit: Int) {
+  if i128(@steps) + steps > limit { fail Failed { reason: "it ran out of steps" } }
+  @steps += steps
+}
+
+fn Execution.value(self, operand: Str) -> Value {
+  if operand.to_int() is some(number) { return :number(number) }
+  @registers.get(operand) else :number(0)
+}
+
+fn Execution.number(self, operand: Str) -> Int {
+  :number(number) = @value(operand) else fail Failed { reason: "a pointer was used as a number" }
+  number
+}
+
+fn Execution.block(self, register: Str) -> Size {
+  :block(block) = @value(register)
+    else fail Failed { reason: "{@number(register)} isn't a pointer" }
+  block
+}
+
+fn Execution.holds(self, a: Str, relation: Str, b: Str) -> Bool {
+  match relation {
+    "==" => @value(a) == @value(b)
+    "!=" => @value(a) != @value(b)
+    "<" => @number(a) < @number(b)
+    "<=" => @number(a) <= @number(b)
+    ">" => @number(a) > @number(b)
+    ">=" => @number(a) >= @number(b)
+    else => panic("the suite is valid")
+  }
+}
+
+fn compute(operator: Str, a: Int, b: Int) -> Int {
+  if b == 0 and operator is "div" | "rem" { fail Failed { reason: "division by zero" } }
+  match operator {
+    "add" => Int.wrap(i128(a) + b)
+    "sub" => Int.wrap(i128(a) - b)
+    "mul" => Int.wrap(i128(a) * b)
+    "div" => Int.wrap(i128(a) / b)
+    "rem" => Int.wrap(i128(a) % b)
+    "and" => a & b
+    "or" => a | b
+    "xor" => a ^ b
+    else => panic("the suite is valid")
+  }
+}
+
+fn Execution.alloc(edit self, size: Int, limit: Int) -> Value {
+  if size < 1 { fail Failed { reason: "a block can't have {size} words" } }
+  @spend(size, limit)
+  block = @memory.block_sizes.size
+  @memory.block_sizes.push(size)
+  @store(:liveness(block), :number(1))
+  for index in 0..size { @store(:element(block, index), :number(0)) }
+  :block(block)
+}
+
+fn Execution.live(edit self, block: Size) -> Size {
+  if @load(:liveness(block)) == :number(0) { fail Failed { reason: "the block has been freed" } }
+  block
+}
+
+fn Execution.element(edit self, register: Str, operand: Str) -> Cell {
+  (block, index) = (@block(register), @number(operand))
+  size = @memory.block_sizes[@live(block)]
+  if 0 <= index < size { return :element(block, index) }
+  fail Failed { reason: "index {index} is outside a block of {size.with_noun("word")}" }
+}
+
+fn Execution.load(edit self, cell: Cell) -> Value { @memory.cells[cell] }
+
+fn Execution.store(edit self, cell: Cell, value: Value) { @memory.cells[cell] = value }
+
+// A pointer is shown as the number of words that were made before its block.
+fn Memory.show(self, value: Value) -> Text {
+  match value {
+    :number(number) => "{number}"
+    :block(block) => {
+      globals = @cells.count((cell, _) => cell is :global(_))
+      "pointer@{globals + @block_sizes[..block].sum(size => size + 1)}"
+    }
+  }
+}
