@@ -15,6 +15,9 @@ const shared_part = """
   func length; set r4, 0; load r5, list
     next:; if r5 == 0 goto done; add r4, r4, 1; load r5, r5[1]; goto next; done:
   end
+  func total; load r4, a; load r5, b; add r4, r4, r5; load r6, tree
+    load r5, r6[0]; add r4, r4, r5; load r5, r6[2]; add r4, r4, r5
+  end
   func triangle; set r4, 0; if r0 > 0 goto next; ret
     next:; push r0; sub r0, r0, 1; call triangle; pop r0; add r4, r4, r0
   end
@@ -59,14 +62,19 @@ const phrases: List<Text> = [
   "load r0, P; alloc r1, 3; store P, r1; store r1[0], K; store P, r0",
   "alloc r0, 4; alloc r1, 1; alloc r2, 2; store r0[1], r2; store r2[1], r0; store r2[0], K; store P, r0",
   "alloc r0, 2; alloc r1, 2; store r0[1], r1; store P, r0; free r1",
+  "store a, K; store b, K; load r0, tree; store r0[0], K; store r0[2], K",
+  "store b, K; load r0, tree; store r0[2], K; store a, K; store a, K; call total; expect r4 != 9",
+  "call total; rem r4, r4, 3; expect r4 R 1",
+  "call total; expect r4 < 7",
+  "load r0, N; add r0, r0, 1; store N, r0; expect r0 < 4",
   "call prepend",
   "call length; expect r4 != K",
 ]
 
 fn pick(edit rng: random.Rng, choices: [Text]) -> Text { choices[rng.below(choices.size)] }
 
-// A suite uses just a few places, or its tests would seldom share one.
-type Places { numbers: List<Text>, pointers: List<Text> }
+// A suite uses just a few places and phrases, or its tests would seldom build on each other.
+type Vocabulary { numbers: List<Text>, pointers: List<Text>, phrases: List<Text> }
 
 // Returns the instructions that lead to a place, and then how the last one spells it.
 fn route(place: Str) -> (Text, Text) {
@@ -79,13 +87,13 @@ fn route(place: Str) -> (Text, Text) {
   (steps, spelling)
 }
 
-fn random_phrase(edit rng: random.Rng, places: Places, label: Str) -> Text {
-  routes = [places.numbers, places.numbers, places.pointers, places.pointers].map(
+fn random_phrase(edit rng: random.Rng, vocabulary: Vocabulary, label: Str) -> Text {
+  routes = [vocabulary.numbers, vocabulary.numbers, vocabulary.pointers, vocabulary.pointers].map(
     choices => route(pick(edit rng, choices))
   )
 
   var text = ""
-  for instruction in pick(edit rng, phrases).split(';') {
+  for instruction in pick(edit rng, vocabulary.phrases).split(';') {
     var filled = ""
     for byte in instruction.bytes {
       if "NMPQ".find(byte) is some(at) {
@@ -112,15 +120,16 @@ fn random_phrase(edit rng: random.Rng, places: Places, label: Str) -> Text {
 
 pub fn random_suite(seed: u64) -> Text {
   var rng = random.new(seed)
-  places = Places {
+  vocabulary = Vocabulary {
     numbers: List.filled_by(2 + rng.below(3), _ => pick(edit rng, number_places)),
     pointers: List.filled_by(2, _ => pick(edit rng, pointer_places)),
+    phrases: List.filled_by(3 + rng.below(8), _ => pick(edit rng, phrases)),
   }
 
   var text = "limit {50 + rng.below(40)}; {shared_part}\n"
   for test in 0..2 + rng.below(6) {
     text.add("test t{test}; ")
-    for phrase in 0..1 + rng.below(3) { text.add(random_phrase(edit rng, places, "l{phrase}")) }
+    for phrase in 0..1 + rng.below(3) { text.add(random_phrase(edit rng, vocabulary, "l{phrase}")) }
     text.add("end\n")
   }
 

@@ -7,7 +7,7 @@ type Value = number(Int) | block(Size)
 // A block's `liveness` is 1 until it's freed.
 type Cell = global(Text) | element(block: Size, index: Int) | liveness(block: Size)
 
-pub type Memory { cells: Map<Cell, Value> = Map(), block_sizes: List<Int> = [] }
+type Memory { cells: Map<Cell, Value> = Map(), block_sizes: List<Int> = [] }
 
 pub type Reference {
   lines: List<List<Text>>,  // Each line is split into words.
@@ -17,14 +17,17 @@ pub type Reference {
 }
 
 // One run of one test.
-pub type Execution {
-  pub readonly memory: Memory,
-  pub readonly failure: Text? = none,
+type Execution {
+  memory: Memory,
+  failure: Text? = none,
   steps: Int = 0,
   line: Size,
   registers: Map<Text, Value> = Map(),
   stack: List<Value> = [],
   callers: List<Size> = [],
+  reads: Map<Cell, Size> = Map(),  // The line that first read each cell, unless it had written it.
+  writes: Map<Cell, Size> = Map(),  // The line that last wrote each cell.
+  routes: Map<Size, List<Text>> = Map(),  // The global and the indexes that first led to a block.
 }
 
 type Failed { reason: Text }
@@ -44,7 +47,7 @@ pub fn Reference.new(text: Str) -> Reference {
 
   if reference.lines.any(words => words == ["setup"]) {
     setup = reference.execute(reference.fresh, ["setup"])
-    expect setup.failure is none
+    expect setup.passed()
     reference.fresh = setup.memory
   }
 
@@ -72,7 +75,7 @@ fn Reference.execute(self, take memory: Memory, heading: [Text]) -> Execution {
 }
 
 // Runs the order on a fresh machine, and returns the run of its last test.
-pub fn Reference.run(self, order: [Text]) -> Execution {
+fn Reference.run(self, order: [Text]) -> Execution {
   @execute(@after(order[..order.size - 1]), ["test", order[order.size - 1]])
 }
 
@@ -88,6 +91,48 @@ pub fn Reference.outcome(self, order: [Text]) -> Text {
   reason = execution.failure else return "{test} passes"
   "{test} fails at line {execution.line}: {reason}"
 }
+
+pub fn Reference.passes(self, order: [Text]) -> Bool { @run(order).passed() }
+
+// A word that the polluter left changed, and that the victim then read. It tips the result if the
+// victim gets its polluted result with this change and those that it read earlier, but not with
+// just those.
+pub data Change { description: Text, tips_result: Bool }
+
+// Returns the changes that pass from the order's last test but one to its last.
+pub fn Reference.changes(self, order: [Text]) -> List<Change> {
+  [.., polluter, victim] = order else panic("an order has a polluter and a victim")
+  before = @after(order[..order.size - 2])
+  writer = @execute(before, ["test", polluter])
+  reader = @execute(writer.memory, ["test", victim])
+
+  // This starts with the polluter's new blocks, and none of its changes.
+  var partial = copy writer.memory, changes = List<Change>()
+  for cell, value in before.cells { partial.cells[cell] = value }
+  for cell, read_at in reader.reads {
+    from = before.cells.get(cell) else continue
+    to = writer.memory.cells[cell]
+    if from == to { continue }
+
+    was_polluted = @execute(partial, ["test", victim]).passed() == reader.passed()
+    partial.cells[cell] = to
+    is_polluted = @execute(partial, ["test", victim]).passed() == reader.passed()
+    what = if cell is :liveness(_) {
+      "freed at line {writer.writes[cell]}, used"
+    } else {
+      "changed from {partial.show(from)} to {partial.show(to)} at line {writer.writes[cell]}, read"
+    }
+
+    changes.push(Change {
+      description: "{reader.name(cell)}, {what} at line {read_at}",
+      tips_result: is_polluted and not was_polluted,
+    })
+  }
+
+  changes
+}
+
+fn Execution.passed(self) -> Bool { @failure is none }
 
 fn Execution.proceed(edit self, suite: Reference) {
   loop {
@@ -194,9 +239,38 @@ fn Execution.element(edit self, register: Str, operand: Str) -> Cell {
   fail Failed { reason: "index {index} is outside a block of {size.with_noun("word")}" }
 }
 
-fn Execution.load(edit self, cell: Cell) -> Value { @memory.cells[cell] }
+fn Execution.load(edit self, cell: Cell) -> Value {
+  value = @memory.cells[cell]
+  if not @writes.has(cell) and not @reads.has(cell) {
+    @reads[cell] = @line
+    if value is :block(block) and not @routes.has(block) { @routes[block] = @route(cell) }
+  }
 
-fn Execution.store(edit self, cell: Cell, value: Value) { @memory.cells[cell] = value }
+  value
+}
+
+fn Execution.store(edit self, cell: Cell, value: Value) {
+  @memory.cells[cell] = value
+  @writes[cell] = @line
+}
+
+fn Execution.route(self, cell: Cell) -> List<Text> {
+  match cell {
+    :global(name) => [name]
+    :element(block, index) => @routes[block] + ["[{index}]"]
+    :liveness(block) => @routes[block]
+  }
+}
+
+fn Execution.name(self, cell: Cell) -> Text {
+  var route = @route(cell)
+  indexes = route.size - 1
+  if indexes >= 10 {
+    route = route[..5] + ["...{indexes - 8} more..."] + route.last_items(4)
+  }
+
+  if cell is :liveness(_) { "the block at {route.join("")}" } else { route.join("") }
+}
 
 // A pointer is shown as the number of words that were made before its block.
 fn Memory.show(self, value: Value) -> Text {

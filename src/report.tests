@@ -1,8 +1,9 @@
 // These tests compare what's printed for random suites with what the reference machine does.
 import random
 import ./assembler { assemble }
+import ./finder { find }
 import ./random_suites { random_suite }
-import ./reference { Reference }
+import ./reference { Change, Reference, words_of }
 
 // Runs a random order, in which tests may repeat, and returns its lines once they've been checked.
 fn check_run(seed: u64) -> List<Text> {
@@ -32,4 +33,83 @@ test "outcomes agree on enough orders to meet every fault many times" {
   ]
 
   expect endings.filter(ending => printed.count(line => line.contains(ending)) < 50) == []
+}
+
+// A report as it was read back from the output, with all the changes that it might have named.
+data Report { victim: Text, order: List<Text>, variable: Text, changes: List<Change> }
+
+fn after_label(line: Str, label: Str) -> Str {
+  expect line.starts_with(label)
+  line[label.size..]
+}
+
+fn check_report(reference: Reference, text: Str) -> Report {
+  lines = text.lines()
+  expect lines.size == 6
+  order = words_of(after_label(lines[2], "  order:    "))
+  (polluter, victim) = (order[order.size - 2], order[order.size - 1])
+  control = order.filter(test => test != polluter)
+  expect Set.of(order).size == order.size
+  expect lines[3] == "            -> {reference.outcome(order)}"
+  expect lines[4] == "  control:  {control.join(" ")}"
+  expect lines[5] == "            -> {reference.outcome(control)}"
+
+  passes = reference.passes(order)
+  expect after_label(lines[0], "confirmed: ")
+    == if passes { "{victim} needs {polluter}" } else { "{polluter} pollutes {victim}" }
+  expect reference.passes([victim]) != passes
+  for dropped in order[..order.size - 1] {
+    expect reference.passes(order.filter(test => test != dropped)) != passes
+  }
+
+  variable = after_label(lines[1], "  variable: ")
+  changes = reference.changes(order)
+  expect changes.has(Change { description: variable, tips_result: true })
+  Report { victim, order, variable, changes }
+}
+
+fn check_none_is_missed(reference: Reference, reports: [Report]) {
+  tests = reference.tests
+  expect reports.map(report => tests.find(report.victim) else -1).is_sorted()
+  for at, victim in tests {
+    alone = reference.passes([victim])
+    orders = reports.filter(report => report.victim == victim).map(report => report.order)
+    expect orders.filter(order => order.size == 2).map(order => order[0])
+      == tests.filter(test => test != victim and reference.passes([test, victim]) != alone)
+
+    // Each direction that changes the result accounts for at most one longer order.
+    directions =
+      [tests[..at + 1], tests[at..].reversed()].count(order => reference.passes(order) != alone)
+    expect orders.count(order => order.size > 2) <= directions
+    expect directions == 0 or not orders.is_empty()
+    expect Set.of(orders.map(order => order[order.size - 2])).size == orders.size
+  }
+}
+
+// Searches a suite, and returns its reports once they've been checked.
+fn check_find(text: Str) -> List<Report> {
+  (machine, reference) = (Machine.boot(assemble(text)), Reference.new(text))
+  paragraphs = findings_text(machine, find(machine), true).split_text("\n\n").list()
+  reports = paragraphs[..paragraphs.size - 1].map(paragraph => check_report(reference, paragraph))
+  check_none_is_missed(reference, reports)
+  reports
+}
+
+test "every line of a report is true of the reference, and no victim is missed" (seed: u64) {
+  _ = check_find(random_suite(seed))
+}
+
+test "findings agree on enough suites to meet every kind many times" {
+  set_time_limit(120s)
+  var reports = List<Report>()
+  for seed in 0..3000 { reports.append(check_find(random_suite(u64(seed)))) }
+  expect reports.count(report => report.order.size > 2) >= 100
+  expect reports.count(report => report.order.size > 3) >= 10
+  expect reports.count(report => report.variable.contains("][")) >= 100
+  expect reports.count(report => report.variable.contains("freed")) >= 100
+  expect reports.count(report => report.variable.contains("pointer@")) >= 100
+
+  // Naming the first change that the victim read would be wrong for these, and so would the last.
+  expect reports.count(report => not report.changes[0].tips_result) >= 100
+  expect reports.count(report => not report.changes[report.changes.size - 1].tips_result) >= 100
 }
