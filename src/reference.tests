@@ -132,6 +132,24 @@ pub fn Reference.changes(self, order: [Text]) -> List<Change> {
   changes
 }
 
+// Describes the first word that the order's last test reads and that doesn't have its fresh value.
+pub fn Reference.first_leftover(self, order: [Text]) -> Text? {
+  (earlier, test) = (order[..order.size - 1], order[order.size - 1])
+  memory = @after(earlier)
+  reader = @run(order)
+  for cell, line in reader.reads {
+    value = memory.cells[cell]
+    if value == @fresh.cells[cell] { continue }
+
+    // Go back to the last time that it had another value. The test that ran next changed it.
+    var at = earlier.size - 1
+    while @after(earlier[..at]).cells[cell] == value { at -= 1 }
+    return "{test} reads {reader.name(cell)} at line {line}, left changed by {earlier[at]}"
+  }
+
+  none
+}
+
 fn Execution.passed(self) -> Bool { @failure is none }
 
 fn Execution.proceed(edit self, suite: Reference) {

@@ -86,23 +86,50 @@ fn check_none_is_missed(reference: Reference, reports: [Report]) {
   }
 }
 
-// Searches a suite, and returns its reports once they've been checked.
-fn check_find(text: Str) -> List<Report> {
-  (machine, reference) = (Machine.boot(assemble(text)), Reference.new(text))
-  paragraphs = findings_text(machine, find(machine), true).split_text("\n\n").list()
-  reports = paragraphs[..paragraphs.size - 1].map(paragraph => check_report(reference, paragraph))
-  check_none_is_missed(reference, reports)
-  reports
+// Returns the lines that should come between the reports and the summary.
+fn expected_remarks(reference: Reference, reports: [Report]) -> List<Text> {
+  tests = reference.tests
+  var remarks = List<Text>()
+  for at, test in tests {
+    if reports.any(report => report.victim == test) { continue }
+    leftover = reference.first_leftover(tests[..at + 1])
+      else reference.first_leftover(tests[at..].reversed())
+    if leftover is some(description) { remarks.push("unconfirmed: {description}") }
+    if not reference.passes([test]) { remarks.push("alone: {reference.outcome([test])}") }
+  }
+
+  remarks
 }
 
-test "every line of a report is true of the reference, and no victim is missed" (seed: u64) {
+data Findings { reports: List<Report>, remarks: List<Text> }
+
+// Searches a suite, and returns what's printed once it has been checked.
+fn check_find(text: Str) -> Findings {
+  (machine, reference) = (Machine.boot(assemble(text)), Reference.new(text))
+  verdicts = find(machine)
+  output = findings_text(machine, verdicts, true)
+  var paragraphs = output.split_text("\n\n").list()
+  ending = paragraphs.pop() else panic("a split has at least one part")
+  reports = paragraphs.map(paragraph => check_report(reference, paragraph))
+  check_none_is_missed(reference, reports)
+
+  remarks = expected_remarks(reference, reports)
+  summary = after_label(ending, remarks.map(remark => "{remark}\n").join(""))
+  expect summary.lines().size == 1 and summary.starts_with("{reference.tests.size} tests, ")
+  expect summary.ends_with(" {reports.size.with_noun("dependency", "dependencies")} confirmed\n")
+  expect findings_text(machine, verdicts, false).lines()
+    == output.lines().filter(line => not line.starts_with("unconfirmed: "))
+  Findings { reports, remarks }
+}
+
+test "every line that find prints is true of the reference, and no victim is missed" (seed: u64) {
   _ = check_find(random_suite(seed))
 }
 
 test "findings agree on enough suites to meet every kind many times" {
   set_time_limit(120s)
-  var reports = List<Report>()
-  for seed in 0..3000 { reports.append(check_find(random_suite(u64(seed)))) }
+  all = List.filled_by(3000, seed => check_find(random_suite(u64(seed))))
+  reports = all.flat_map(findings => findings.reports)
   expect reports.count(report => report.order.size > 2) >= 100
   expect reports.count(report => report.order.size > 3) >= 10
   expect reports.count(report => report.variable.contains("][")) >= 100
@@ -112,4 +139,9 @@ test "findings agree on enough suites to meet every kind many times" {
   // Naming the first change that the victim read would be wrong for these, and so would the last.
   expect reports.count(report => not report.changes[0].tips_result) >= 100
   expect reports.count(report => not report.changes[report.changes.size - 1].tips_result) >= 100
+
+  remarks = all.flat_map(findings => findings.remarks)
+  for part in ["alone: ", "reads a at", "][", "reads the block at"] {
+    expect remarks.count(remark => remark.contains(part)) >= 100
+  }
 }
