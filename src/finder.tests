@@ -62,6 +62,34 @@ test "a test that saves and restores a leftover isn't blamed for it" {
     == ["a b victim"]
 }
 
+test "an equal copy of a block doesn't restore the pointer to it" {
+  expect orders("""
+    global g; global original
+    setup; alloc r0, 1; store g, r0; store original, r0; end
+    test copier; alloc r0, 1; store g, r0; end
+    test tidy; load r0, g; alloc r1, 1; store g, r1; store g, r0; end
+    test victim; load r0, g; load r1, original; expect r0 == r1; end
+    """)
+    == ["copier victim"]
+}
+
+test "a longer order is left out of a run in which the victim read from a known polluter" {
+  (last_read, expected) = each(("x", "known victim, a b victim"), ("noise", "known victim"))
+  expect orders("""
+    global x; global y; global z; global noise
+    test known; store z, 2; store noise, 1; end
+    test cleaner; store z, 0; end
+    test a; store x, 1; end
+    test b; store y, 1; end
+    test victim
+      load r0, x; load r1, y; add r0, r0, r1; load r1, z; add r0, r0, r1; load r1, {last_read}
+      expect r0 < 2
+    end
+    """)
+      .join(", ")
+    == expected
+}
+
 test "a word that has its fresh value again isn't a leftover" {
   verdicts = find(boot("""
     global g

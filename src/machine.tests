@@ -64,6 +64,19 @@ test "each instruction takes a step, and so does each word that's allocated" {
   expect fault_of("alloc r0, 99") == :out_of_steps
 }
 
+test "a test may take a million steps if the suite sets no limit" {
+  machine = boot("test fits; alloc r0, 999998; end; test too_long; alloc r0, 999999; end")
+  expect machine.outcomes([0, 1]) == [:passed, :failed(6, :out_of_steps)]
+}
+
+test "the setup has the same limit as a test" {
+  expect boot("limit 10; setup; alloc r0, 8; end") succeeds
+  expect boot("limit 10; setup; alloc r0, 9; end") fails SetupFailed {
+    line: 4,
+    fault: :out_of_steps,
+  }
+}
+
 test "a pointer equals only itself" {
   expect fault_of("alloc r0, 1; alloc r1, 1; expect r0 != r1; expect r0 == r0; expect r0 != 1")
     is none

@@ -1,5 +1,7 @@
 // These tests run the real main on a simulated computer.
 import server/scenarios { CommandResult, run_command, start_command, write_file }
+import ./random_suites { random_suite }
+import ./reference { Reference, words_of }
 
 const shop: Str = embed "../examples/shop.suite"
 
@@ -68,7 +70,7 @@ test "bad input exits with 2" with scenarios {
 
 test "lost output exits with 3" with scenarios {
   with_tool(() => {
-    process = start_command("run shop")
+    process = start_command("{each("run", "find")} shop")
     process.close_output()
     expect process.wait_for_exit(1m) == 3
   })
@@ -171,5 +173,55 @@ test "harmless reads of leftovers are listed on request, and aren't confirmed" w
     expect run_command("find s --unconfirmed") == CommandResult {
       stdout: "unconfirmed: reader reads g at line 6, left changed by a\n{summary}",
     }
+  })
+}
+
+test "run replays each order that find prints, and both exit as they should" (seed: u64)
+    with scenarios {
+  with_tool(() => {
+    text = random_suite(seed)
+    reference = Reference.new(text)
+    found = find_in(text)
+    expect found.exit_code == if found.stdout.starts_with("confirmed: ") { 1 } else { 0 }
+
+    lines = found.stdout.lines()
+    for at, line in lines {
+      names = (line.strip_prefix("  order:") else line.strip_prefix("  control:")) else continue
+      order = words_of(names)
+      outcomes = List.filled_by(order.size, last => reference.outcome(order[..last + 1]))
+      expect lines[at + 1].trim() == "-> {outcomes[order.size - 1]}"
+      expect run_command("run s {order.join(" ")}") == CommandResult {
+        exit_code: if outcomes.all(outcome => outcome.ends_with(" passes")) { 0 } else { 1 },
+        stdout: "{outcomes.join("\n")}\n",
+      }
+    }
+  })
+}
+
+test "run may be given the same test twice" with scenarios {
+  with_tool(() => {
+    write_file("s", "global g\ntest t\nload r0, g\nstore g, 1\nexpect r0 == 0\nend")
+    expect run_command("run s t t")
+      == CommandResult { exit_code: 1, stdout: "t passes\nt fails at line 5: 1 == 0 is false\n" }
+  })
+}
+
+test "a route of nine indexes is shown whole, and one of ten by its ends" with scenarios {
+  with_tool(() => {
+    (depth, route) =
+      each((9, "[1][2][3][4][5][6][7][8][9]"), (10, "[1][2][3][4]...2 more...[7][8][9][10]"))
+
+    found = find_in("""
+      global g
+      setup; alloc r0, 11; store g, r0; set r1, 1
+        more:; alloc r2, 11; store r0[r1], r2; set r0, r2; add r1, r1, 1; if r1 < {depth} goto more
+      end
+      func descend; load r0, g; set r1, 1
+        more:; load r0, r0[r1]; add r1, r1, 1; if r1 < {depth} goto more
+      end
+      test a; call descend; store r0[r1], 1; end
+      test b; call descend; load r0, r0[r1]; expect r0 == 0; end
+      """)
+    expect found.stdout.lines()[1].starts_with("  variable: g{route}, changed from 0 to 1")
   })
 }
