@@ -21,6 +21,8 @@ pub fn Machine.boot(take suite: Suite) -> Machine fails SetupFailed {
 }
 
 fn run_at(suite: Suite, image: [Word], shadow: Shadow, entry: Size) -> Run {
+  claim result.trace.starts_from(image, shadow)
+
   var memory = Workspace.new(image, shadow)
   outcome = execute(suite, entry, edit memory)
   Run { outcome, trace: memory.finish() }

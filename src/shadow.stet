@@ -42,6 +42,13 @@ pub fn Shadow.value(self, image: [Word], address: Address) -> Word {
   leftover.value
 }
 
+// Whether each older word in the trace starts with the value that it has in this memory.
+pub spec fn Trace.starts_from(self, image: [Word], shadow: Shadow) -> Bool {
+  @heap_start == shadow.heap_end and every address, touch in @touches {
+    if address < @heap_start { touch.before == shadow.value(image, address) }
+  }
+}
+
 pub fn Shadow.last_changer(self, address: Address) -> TestId? {
   @leftovers.get(address)?.changed_by
 }
