@@ -47,7 +47,12 @@ pub fn confirm(
   polluter: TestId,
   victim: TestId,
 ) -> Dependency? {
-  claim if result is some(dependency) { is_confirmed(machine, dependency) }
+  claim if result is some(dependency) {
+    dependency.polluter == polluter
+      and dependency.victim == victim
+      and dependency.control.order == earlier + [victim]
+      and is_confirmed(machine, dependency)
+  }
 
   // A real difference is never turned down.
   claim if result is none {

@@ -18,7 +18,19 @@ pub data Verdict {
 
 // Returns a verdict for each test, in the suite's order.
 pub fn find(machine: Machine) -> List<Verdict> {
-  claim every verdict in result { all_confirmed(machine, verdict.dependencies) }
+  claim result.size == machine.suite.tests.size
+  claim every victim, verdict in result { is_true_of(machine, victim, verdict) }
+
+  // No victim is missed whose result changes when the whole suite runs forward or backward.
+  claim every victim, verdict in result {
+    if verdict.dependencies.is_empty() {
+      tests = machine.all_tests()
+      passes_alone = machine.passes_after([], victim)
+      machine.passes_after(tests[..victim], victim) == passes_alone
+        and machine.passes_after(tests.reversed()[..tests.size - 1 - victim], victim)
+          == passes_alone
+    }
+  }
 
   survey = Survey.new(machine)
   tests = machine.all_tests()
@@ -26,12 +38,22 @@ pub fn find(machine: Machine) -> List<Verdict> {
   parallel.map(tests, victim => investigate(machine, survey, sweeps, victim))
 }
 
-spec fn all_confirmed(machine: Machine, dependencies: [Dependency]) -> Bool {
-  every dependency in dependencies { is_confirmed(machine, dependency) }
+spec fn is_true_of(machine: Machine, victim: TestId, verdict: Verdict) -> Bool {
+  verdict.alone == machine.run_after([], victim).outcome
+    and (verdict.dependencies.is_empty() or verdict.unconfirmed is none)
+    and every dependency in verdict.dependencies {
+      dependency.victim == victim and is_confirmed(machine, dependency)
+    }
 }
 
 fn investigate(machine: Machine, survey: Survey, sweeps: [Sweep], victim: TestId) -> Verdict {
-  claim all_confirmed(machine, result.dependencies)
+  proved require survey.has_outcomes_of(machine)
+  claim is_true_of(machine, victim, result)
+  claim if result.dependencies.is_empty() {
+    every sweep in sweeps {
+      sweep.steps.get(victim)?.passed == machine.passes_after([], victim)
+    }
+  }
 
   var dependencies = List<Dependency>(), orders_tried = 0
   for polluter in survey.polluters_of(machine, victim, edit orders_tried) {

@@ -28,7 +28,11 @@ fn run_at(suite: Suite, image: [Word], shadow: Shadow, entry: Size) -> Run {
   Run { outcome, trace: memory.finish() }
 }
 
-pub fn Machine.all_tests(self) -> List<TestId> { List.filled_by(@suite.tests.size, test => test) }
+pub fn Machine.all_tests(self) -> List<TestId> {
+  claim result.size == @suite.tests.size and every at, test in result { test == at }
+
+  List.filled_by(@suite.tests.size, test => test)
+}
 
 pub fn Machine.name(self, test: TestId) -> Str { @suite.tests[test].name }
 
@@ -39,8 +43,28 @@ pub fn Machine.probe(self, shadow: Shadow, test: TestId) -> Run {
   run_at(@suite, @image, shadow, @suite.tests[test].entry)
 }
 
+// The memory that an order leaves on a fresh machine. Every claim about an order comes down to
+// this.
+pub spec fn Machine.memory_after(self, order: [TestId]) -> Shadow {
+  last = order.last() else return @fresh()
+  before = @memory_after(order[..order.size - 1])
+  before.recorded(@image, last, @probe(before, last).trace)
+}
+
+// How a test runs on a fresh machine, after these earlier ones.
+pub spec fn Machine.run_after(self, earlier: [TestId], test: TestId) -> Run {
+  @probe(@memory_after(earlier), test)
+}
+
+pub spec fn Machine.passes_after(self, earlier: [TestId], test: TestId) -> Bool {
+  @run_after(earlier, test).outcome is :passed
+}
+
 // Runs a test, and keeps what it leaves behind, whether or not it passes.
 pub fn Machine.run(self, edit shadow: Shadow, test: TestId) -> Run {
+  claim identical(result, @probe(old shadow, test))
+  claim identical(shadow, (old shadow).recorded(@image, test, result.trace))
+
   run = @probe(shadow, test)
   shadow.record(@image, test, run.trace)
   run
@@ -49,16 +73,29 @@ pub fn Machine.run(self, edit shadow: Shadow, test: TestId) -> Run {
 // Runs the tests on a fresh machine, and returns the outcome of each.
 pub fn Machine.outcomes(self, order: [TestId]) -> List<Outcome> {
   claim result.size == order.size
+  claim every at, test in order { result[at] == @run_after(order[..at], test).outcome }
 
   var shadow = @fresh(), outcomes = List<Outcome>()
-  for test in order { outcomes.push(@run(edit shadow, test).outcome) }
+  for at, test in order {
+    invariant identical(shadow, @memory_after(order[..at]))
+
+    outcomes.push(@run(edit shadow, test).outcome)
+  }
+
   outcomes
 }
 
 // Runs the tests on a fresh machine, and returns what they leave behind.
 pub fn Machine.after(self, order: [TestId]) -> Shadow {
+  claim identical(result, @memory_after(order))
+
   var shadow = @fresh()
-  for test in order { _ = @run(edit shadow, test) }
+  for at, test in order {
+    invariant identical(shadow, @memory_after(order[..at]))
+
+    _ = @run(edit shadow, test)
+  }
+
   shadow
 }
 

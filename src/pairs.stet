@@ -14,7 +14,14 @@ pub data Solo { outcome: Outcome, shadow: Shadow }
 // What each test does alone, and which tests then leave each word of the fresh image changed.
 pub type Survey { pub readonly solos: List<Solo>, changers: Map<Address, List<TestId>> }
 
+pub spec fn Survey.has_outcomes_of(self, machine: Machine) -> Bool {
+  @solos.size == machine.suite.tests.size
+    and every test, solo in @solos { solo.outcome == machine.run_after([], test).outcome }
+}
+
 pub fn Survey.new(machine: Machine) -> Survey {
+  claim result.has_outcomes_of(machine)
+
   solos = parallel.map(machine.all_tests(), test => {
     var shadow = machine.fresh()
     outcome = machine.run(edit shadow, test).outcome

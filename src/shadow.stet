@@ -78,3 +78,10 @@ pub fn Shadow.record(edit self, image: [Word], test: TestId, trace: Trace) {
 
   @heap_end = trace.heap_end
 }
+
+// Returns the memory as it would be if the trace were recorded.
+pub fn Shadow.recorded(self, image: [Word], test: TestId, trace: Trace) -> Shadow {
+  var shadow = copy self
+  shadow.record(image, test, trace)
+  shadow
+}

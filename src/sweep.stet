@@ -14,8 +14,21 @@ pub data Step { passed: Bool, sources: List<TestId>, first_leftover: LeftoverRea
 pub type Sweep { order: List<TestId>, pub readonly steps: Map<TestId, Step> }
 
 pub fn Sweep.new(machine: Machine, take order: List<TestId>) -> Sweep {
+  proved require every later in 0..order.size {
+    every at in 0..later { order[at] != order[later] }
+  }
+
+  claim every at, test in old order {
+    result.steps.get(test)?.passed == machine.passes_after((old order)[..at], test)
+  }
+
   var shadow = machine.fresh(), steps = Map<TestId, Step>()
-  for test in order {
+  for position, test in order {
+    invariant identical(shadow, machine.memory_after(order[..position]))
+    invariant every at in 0..position {
+      steps.get(order[at])?.passed == machine.passes_after(order[..at], order[at])
+    }
+
     run = machine.probe(shadow, test)
     var sources = Set<TestId>()
     for address, touch in run.trace.touches {
