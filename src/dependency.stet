@@ -34,6 +34,41 @@ pub spec fn is_confirmed(machine: Machine, dependency: Dependency) -> Bool {
     and polluted.order == control.order[..control.order.size - 1] + [polluter, victim]
 }
 
+// Whether the word that's named is one that the polluter left with another value than it found, and
+// that the victim then read, with the values and the lines that are stated.
+spec fn is_true_leak(
+  machine: Machine,
+  start: Shadow,
+  polluter: TestId,
+  victim: TestId,
+  leak: Leak,
+) -> Bool {
+  written = machine.probe(start, polluter).trace
+  polluted = start.recorded(machine.image, polluter, written)
+  seen = machine.probe(polluted, victim).trace
+  leak.variable.address_in(seen) is some(named)
+    and Address.of(named) is some(address)
+    and leak.before != leak.after
+    and start.value(machine.image, address) == leak.before
+    and polluted.value(machine.image, address) == leak.after
+    and polluted.last_changer(address) == polluter
+    and written.touches.get(address)?.written_at == leak.written_at
+    and seen.touches.get(address)?.before == leak.after
+    and seen.touches.get(address)?.read_at == leak.read_at
+}
+
+pub spec fn has_true_leak(machine: Machine, dependency: Dependency) -> Bool {
+  Dependency { polluter, victim, control, leak, .. } = dependency
+  control.order.size > 0
+    and is_true_leak(
+      machine,
+      machine.memory_after(control.order[..control.order.size - 1]),
+      polluter,
+      victim,
+      leak,
+    )
+}
+
 fn run_trial(machine: Machine, take order: List<TestId>) -> Trial {
   outcome = machine.outcomes(order).last() else panic("an order ends with its victim")
   Trial { order, outcome }
@@ -52,6 +87,7 @@ pub fn confirm(
       and dependency.victim == victim
       and dependency.control.order == earlier + [victim]
       and is_confirmed(machine, dependency)
+      and has_true_leak(machine, dependency)
   }
 
   // A real difference is never turned down.
@@ -70,8 +106,10 @@ pub fn confirm(
 // The victim may read many of the polluter's changes, most of them harmless. With none of them it
 // gets one result and with all of them the other, so a binary search finds one that tips it.
 fn find_leak(machine: Machine, start: Shadow, polluter: TestId, victim: TestId) -> Leak {
-  var polluted = copy start
-  written = machine.run(edit polluted, polluter).trace
+  claim is_true_leak(machine, start, polluter, victim, result)
+
+  written = machine.probe(start, polluter).trace
+  polluted = start.recorded(machine.image, polluter, written)
   victim_run = machine.probe(polluted, victim)
   suspects = victim_run.trace.touches.filter_map((address, touch) => {
     is_changed =
@@ -82,8 +120,7 @@ fn find_leak(machine: Machine, start: Shadow, polluter: TestId, victim: TestId) 
   var too_few = 0, enough = suspects.size
   while enough - too_few > 1 {
     count = (too_few + enough) / 2
-    var partial = copy start
-    partial.record(machine.image, polluter, keeping_only(written, suspects[..count]))
+    partial = start.recorded(machine.image, polluter, keeping_only(written, suspects[..count]))
     if machine.passes(partial, victim) == (victim_run.outcome is :passed) {
       enough = count
     } else {
@@ -92,6 +129,12 @@ fn find_leak(machine: Machine, start: Shadow, polluter: TestId, victim: TestId) 
   }
 
   address = suspects[enough - 1]
+  prove address < written.heap_start
+  prove victim_run.trace.touches.get(address) is some(touch)
+    and touch.before != start.value(machine.image, address)
+  prove polluted.heap_end == written.heap_end
+  prove address < polluted.heap_end
+  prove victim_run.trace.touches.get(address)?.before == polluted.value(machine.image, address)
   change = written.touches[address]
   Leak {
     variable: variable_at(victim_run.trace, address),

@@ -1,6 +1,6 @@
 // Searches a whole suite. The searches propose orders, and only `confirm` makes a Dependency.
 import parallel
-import ./dependency { Dependency, confirm, is_confirmed }
+import ./dependency { Dependency, confirm, has_true_leak, is_confirmed }
 import ./machine { Machine }
 import ./pairs { Survey }
 import ./processor { Outcome }
@@ -42,7 +42,9 @@ spec fn is_true_of(machine: Machine, victim: TestId, verdict: Verdict) -> Bool {
   verdict.alone == machine.run_after([], victim).outcome
     and (verdict.dependencies.is_empty() or verdict.unconfirmed is none)
     and every dependency in verdict.dependencies {
-      dependency.victim == victim and is_confirmed(machine, dependency)
+      dependency.victim == victim
+        and is_confirmed(machine, dependency)
+        and has_true_leak(machine, dependency)
     }
 }
 

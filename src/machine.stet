@@ -40,6 +40,8 @@ pub fn Machine.fresh(self) -> Shadow { Shadow.fresh(@image) }
 
 // Runs a test, but doesn't keep what it leaves behind.
 pub fn Machine.probe(self, shadow: Shadow, test: TestId) -> Run {
+  claim result.trace.starts_from(@image, shadow)
+
   run_at(@suite, @image, shadow, @suite.tests[test].entry)
 }
 

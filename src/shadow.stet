@@ -44,7 +44,7 @@ pub fn Shadow.value(self, image: [Word], address: Address) -> Word {
 
 // Whether each older word in the trace starts with the value that it has in this memory.
 pub spec fn Trace.starts_from(self, image: [Word], shadow: Shadow) -> Bool {
-  @heap_start == shadow.heap_end and every address, touch in @touches {
+  shadow.heap_end == @heap_start <= @heap_end and every address, touch in @touches {
     if address < @heap_start { touch.before == shadow.value(image, address) }
   }
 }
@@ -55,6 +55,8 @@ pub fn Shadow.last_changer(self, address: Address) -> TestId? {
 
 // Applies what a test did, and blames it for the words that it left changed.
 pub fn Shadow.record(edit self, image: [Word], test: TestId, trace: Trace) {
+  claim @heap_end == trace.heap_end
+
   // Each word ends up as the test left it.
   claim every address: Address {
     @value(image, address)
