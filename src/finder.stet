@@ -41,11 +41,25 @@ pub fn find(machine: Machine) -> List<Verdict> {
 spec fn is_true_of(machine: Machine, victim: TestId, verdict: Verdict) -> Bool {
   verdict.alone == machine.run_after([], victim).outcome
     and (verdict.dependencies.is_empty() or verdict.unconfirmed is none)
-    and every dependency in verdict.dependencies {
-      dependency.victim == victim
-        and is_confirmed(machine, dependency)
-        and has_true_leak(machine, dependency)
-    }
+    and all_hold(machine, victim, verdict.dependencies)
+}
+
+spec fn all_hold(machine: Machine, victim: TestId, dependencies: [Dependency]) -> Bool {
+  every dependency in dependencies {
+    dependency.victim == victim
+      and is_confirmed(machine, dependency)
+      and has_true_leak(machine, dependency)
+      and needs_each_test(machine, dependency)
+  }
+}
+
+// Whether the victim has the result that it has alone, once any one of the other tests is left out.
+spec fn needs_each_test(machine: Machine, dependency: Dependency) -> Bool {
+  Dependency { victim, polluted, .. } = dependency
+  every at in 0..polluted.order.size - 1 {
+    others = polluted.order[..polluted.order.size - 1].without(at)
+    machine.passes_after(others, victim) == machine.passes_after([], victim)
+  }
 }
 
 fn investigate(machine: Machine, survey: Survey, sweeps: [Sweep], victim: TestId) -> Verdict {
@@ -59,11 +73,15 @@ fn investigate(machine: Machine, survey: Survey, sweeps: [Sweep], victim: TestId
 
   var dependencies = List<Dependency>(), orders_tried = 0
   for polluter in survey.polluters_of(machine, victim, edit orders_tried) {
+    invariant all_hold(machine, victim, dependencies)
+
     dependencies.push(confirm(machine, [], polluter, victim) else panic("a run is repeatable"))
   }
 
   passes_alone = survey.passes_alone(victim)
   for sweep in sweeps {
+    invariant all_hold(machine, victim, dependencies)
+
     step = sweep.steps[victim]
     if step.passed == passes_alone { continue }
 
@@ -72,10 +90,14 @@ fn investigate(machine: Machine, survey: Survey, sweeps: [Sweep], victim: TestId
     polluters = Set.of(dependencies.map(dependency => dependency.polluter))
     if step.sources.any(source => polluters.has(source)) { continue }
 
-    var earlier = shrink(sweep.history(victim), order => {
-      orders_tried += 1
+    var earlier = shrink(sweep.history(victim), edit orders_tried, order => {
       machine.passes(machine.after(order), victim) != passes_alone
     })
+
+    spec needed = earlier
+    prove every at in 0..needed.size {
+      machine.passes_after(needed.without(at), victim) == passes_alone
+    }
 
     polluter = earlier.pop() else panic("the victim's result differs from its result alone")
     if polluters.has(polluter) { continue }
