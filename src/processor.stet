@@ -26,6 +26,8 @@ type Processor {
 }
 
 pub fn execute(suite: Suite, entry: Size, edit memory: Workspace) -> Outcome {
+  claim terminates  // No test can loop or recurse forever.
+
   var processor = Processor { position: entry, steps_left: suite.step_limit }
   processor.run(suite, edit memory) catch e {
     return :failed(processor.line, match e {
@@ -39,6 +41,8 @@ pub fn execute(suite: Suite, entry: Size, edit memory: Workspace) -> Outcome {
 
 inline fn Processor.run(edit self, suite: Suite, edit memory: Workspace) {
   loop {
+    decreases @steps_left
+
     instruction = suite.code[@position]
     @position += 1
     @line = instruction.line
