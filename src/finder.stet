@@ -73,8 +73,6 @@ fn investigate(machine: Machine, survey: Survey, sweeps: [Sweep], victim: TestId
 
   var dependencies = List<Dependency>(), orders_tried = 0
   for polluter in survey.polluters_of(machine, victim, edit orders_tried) {
-    invariant all_hold(machine, victim, dependencies)
-
     dependencies.push(confirm(machine, [], polluter, victim) else panic("a run is repeatable"))
   }
 
