@@ -1,6 +1,6 @@
 // A suite whose setup has run. A Machine never changes: all that tests leave behind is in a Shadow.
 import ./processor { Fault, Outcome, execute }
-import ./shadow { Shadow, Trace, Word, zero }
+import ./shadow { Address, Shadow, Trace, Word, zero }
 import ./suite { Suite, TestId }
 import ./workspace { Workspace }
 
@@ -36,7 +36,16 @@ pub fn Machine.all_tests(self) -> List<TestId> {
 
 pub fn Machine.name(self, test: TestId) -> Str { @suite.tests[test].name }
 
-pub fn Machine.fresh(self) -> Shadow { Shadow.fresh(@image) }
+pub fn Machine.fresh(self) -> Shadow {
+  // Memory is as the setup left it, and no test is blamed for anything.
+  claim result.heap_end == @image.size
+  claim every address: Address {
+    result.value(@image, address) == (@image.get(address) else zero)
+      and result.last_changer(address) is none
+  }
+
+  Shadow.fresh(@image)
+}
 
 // Runs a test, but doesn't keep what it leaves behind.
 pub fn Machine.probe(self, shadow: Shadow, test: TestId) -> Run {
@@ -45,8 +54,7 @@ pub fn Machine.probe(self, shadow: Shadow, test: TestId) -> Run {
   run_at(@suite, @image, shadow, @suite.tests[test].entry)
 }
 
-// The memory that an order leaves on a fresh machine. Every claim about an order comes down to
-// this.
+// The memory that an order leaves on a fresh machine.
 pub spec fn Machine.memory_after(self, order: [TestId]) -> Shadow {
   last = order.last() else return @fresh()
   before = @memory_after(order[..order.size - 1])

@@ -83,6 +83,10 @@ pub fn Shadow.record(edit self, image: [Word], test: TestId, trace: Trace) {
 
 // Returns the memory as it would be if the trace were recorded.
 pub fn Shadow.recorded(self, image: [Word], test: TestId, trace: Trace) -> Shadow {
+  claim every address: Address {
+    result.value(image, address) == (trace.touches.get(address)?.after else @value(image, address))
+  }
+
   var shadow = copy self
   shadow.record(image, test, trace)
   shadow
