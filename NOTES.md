@@ -28,9 +28,11 @@
   a polluter that's already reported, so search again after mending that one.
 - Each report names one variable: a change that tips the victim's result, when it's added to the
   polluter's changes that the victim read earlier. Others may be needed too.
-- A heap word is named by the route that its reader took, as in `config[0]`. A route of ten or more
-  indexes is shown by its first and last four. Freeing a shared block counts as changing it.
-- Reports are sorted by the victim's place in the suite, and are the same on every run.
+- A heap word is named by the route that first led its reader to the block, as in `config[0]`, even
+  if it then used another pointer to that block. A route of ten or more indexes is shown by its first
+  and last four. Freeing a shared block counts as changing it.
+- Reports are sorted by the victim's place in the suite, and are the same on every run. A victim's
+  pairs are sorted by the polluter's place.
 - A test that fails alone and is nobody's victim gets an `alone:` line, and doesn't affect `find`'s
   exit code.
 - `--unconfirmed` gives one line for a test that isn't a victim: the first leftover that it reads in

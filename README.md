@@ -86,15 +86,37 @@ that drain a pool of 500, so that every order is 501 long, take 10 s.
 
 ## What's proved, and what's only tested
 
-Proved:
-- When a test's writes are recorded, the shadow table blames it for exactly the words whose values
-  then differ. A word that it restored keeps its earlier blame. Collecting the writes is only tested.
-- Every dependency that the search returns has two orders that differ only by the polluter, in which
-  the victim passes once and fails once, with the outcomes that `run` works out for those orders. This
-  holds because both are run for each dependency. Turning them into text is only tested.
+Proved of what the search returns, for any suite on which it finishes:
+- Each test gets one verdict, with its outcome alone, and it's the victim of each dependency there.
+- Every dependency has two orders that differ only by the polluter, in which the victim passes once
+  and fails once, with the outcomes that `run` works out for those orders. This holds because both
+  are run for each dependency.
+- The variable is a word that the polluter left with another value than it found, so a test that
+  restores a value isn't blamed for it. The victim then read that word, the name follows pointers
+  that the victim read, and the two values and two lines are the ones noted in those runs.
+- Without any one of the other tests in a reported order, the victim has the result that it has alone.
+- A test whose result changes when the whole suite runs forward or backward gets a report. If the
+  search couldn't make one it would stop with a panic, and that it never does is only tested.
 
-Only tested:
-- That no pair is missed, that a victim in either direction of the suite is reported, that no test can
-  be dropped from an order, and that the polluter changed the variable that's named. These are compared
-  with a plain model on thousands of random suites.
-- The assembler and the instructions, and that damaged or random suites don't crash the program.
+Proved of the machine:
+- To a running test, memory acts as one flat array: a load gives the last value stored. Of the words
+  that are older than the test, the last write is noted with its line, and so is the first read,
+  unless the test had written the word by then.
+- When a test ends, its writes to older words are kept, and so are the nonzero words of each new block
+  that those lead to. The shadow table blames it for exactly the words whose values then differ.
+- A test's instructions always come to an end.
+
+The proofs start from an assembled suite whose setup has run, and stop before anything is turned into
+text. They don't say what an instruction does, so an order is proved to reproduce on this program's
+own machine, and only tested to do so on the one that's described above.
+
+Only tested, on thousands of random suites with nested and cyclic blocks, loops, recursion and step
+limits. What's printed is compared with a second, plain machine that runs a suite from its text
+(src/reference.tests):
+- The assembler, the setup and the instructions: each outcome, with its line and its reason.
+- That no pair of tests is missed, and that the variable that's named tips the victim's result.
+- The wording and order of the reports, the `unconfirmed:` and `alone:` lines, and the counts of tests
+  and dependencies. A few such suites go through the whole command, for its exit codes.
+
+Examples check the errors for a bad suite and the count of suggested orders. That the search as a whole
+neither crashes nor hangs is only tested, on damaged, random and large suites.
