@@ -76,3 +76,12 @@ test "freeing a shared block is a change to it" {
     """)
     == Variable { global: 0, indexes: [], is_header: true }
 }
+
+test "two words that were changed in step aren't blamed for what a third one does" {
+  expect blamed("""
+    global opened; global closed; global debug
+    test a; store opened, 1; store closed, 1; store debug, 1; end
+    test b; load r0, opened; load r1, closed; expect r0 == r1; load r2, debug; expect r2 == 0; end
+    """)
+    == global(2)
+}
