@@ -1,3 +1,4 @@
+import random
 import ./helpers { boot }
 
 // Returns the variable by which the suite's first test changes the result of its second.
@@ -84,4 +85,42 @@ test "two words that were changed in step aren't blamed for what a third one doe
     test b; load r0, opened; load r1, closed; expect r0 == r1; load r2, debug; expect r2 == 0; end
     """)
     == global(2)
+}
+
+// Ways for a victim to depend on g0 and g1, which start at 0, and the words that may be blamed.
+// With `==` for R a polluter that sets them breaks it, and with `!=` it needs that polluter.
+table Flaw | check: Str                       | guilty: Int {
+  first    | "expect r0 R 0"                  | 1
+  either   | "or r0, r0, r1; expect r0 R 0"   | 2
+  both     | "and r0, r0, r1; expect r0 R 0"  | 2
+  in_step  | "expect r0 == r1; expect r0 R 0" | 2
+}
+
+// The polluter sets every global to 1. Those after g1 come in pairs, which the victim only expects
+// to be equal. It makes its checks in a random order, and may first read everything in another.
+fn check_blame(seed: u64, flaw: Flaw, pair_count: Size, reads_ahead: Bool) {
+  var rng = random.new(seed)
+  flawed = flaw.check.replace("R", if rng.below(2) == 0 { "==" } else { "!=" })
+  var checks = List.filled_by(1 + pair_count, pair => {
+    check = if pair == 0 { flawed } else { "expect r0 == r1" }
+    "load r0, g{2 * pair}; load r1, g{2 * pair + 1}; {check};"
+  })
+
+  var names = List.filled_by(2 * checks.size, n => "g{n}")
+  var text = names.map(name => "global {name};").join("")
+  text.add("test a; {names.map(name => "store {name}, 1;").join("")} end; test b;")
+  rng.shuffle(edit names)
+  rng.shuffle(edit checks)
+  if reads_ahead { text.add(names.map(name => "load r0, {name};").join("")) }
+  expect blamed("{text} {checks.join("")} end") is some(variable) and variable.global < flaw.guilty
+}
+
+test "a harmless change isn't blamed, however many there are" {
+  flaw = each(Flaw.all)
+  for seed in 0..200 { check_blame(u64(seed), flaw, seed % 50, reads_ahead: false) }
+}
+
+test "a word that decides the result by itself is blamed, in whatever order it's read" {
+  flaw = each(Flaw.first, Flaw.either, Flaw.both)
+  for seed in 0..200 { check_blame(u64(seed), flaw, seed % 16, reads_ahead: true) }
 }
