@@ -26,8 +26,10 @@
 - A victim gets a report for each test that pollutes it single-handed, and at most one longer order
   for each direction of the suite. It gets no longer order from a run in which it read a word left by
   a polluter that's already reported, so search again after mending that one.
-- Each report names one variable: a change that tips the victim's result, when it's added to the
-  polluter's changes that the victim read earlier. Others may be needed too.
+- Each report names one variable. It's a word that cures the victim's failure by itself, or else one
+  that causes that very failure by itself, of the last 32 changed words that the failing run read.
+  If there's neither, it's one that brings about a failure at the same line along with those read
+  before it. So others may be needed too.
 - A heap word is named by the route that first led its reader to the block, as in `config[0]`, even
   if it then used another pointer to that block. A route of ten or more indexes is shown by its first
   and last four. Freeing a shared block counts as changing it.

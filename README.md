@@ -114,7 +114,8 @@ Only tested, on thousands of random suites with nested and cyclic blocks, loops,
 limits. What's printed is compared with a second, plain machine that runs a suite from its text
 (src/reference.tests):
 - The assembler, the setup and the instructions: each outcome, with its line and its reason.
-- That no pair of tests is missed, and that the variable that's named tips the victim's result.
+- That no pair of tests is missed, and that the variable is chosen as NOTES.md says. The proof would
+  allow any change that the victim read, even a harmless one.
 - The wording and order of the reports, the `unconfirmed:` and `alone:` lines, and the counts of tests
   and dependencies. A few such suites go through the whole command, for its exit codes.
 

@@ -1,8 +1,9 @@
 // Confirms a dependency by running the victim with and without its polluter, and finds the variable
 // that makes the difference. However a search came by its suspicion, this has the last word.
+import ./culprit { Experiment }
 import ./machine { Machine }
 import ./processor { Outcome }
-import ./shadow { Address, Shadow, Trace, Word }
+import ./shadow { Address, Shadow, Word }
 import ./suite { TestId }
 import ./variable { Variable, variable_at }
 
@@ -103,8 +104,7 @@ pub fn confirm(
   Dependency { polluter, victim, polluted, control, leak }
 }
 
-// The victim may read many of the polluter's changes, most of them harmless. With none of them it
-// gets one result and with all of them the other, so a binary search finds one that tips it.
+// The victim may read many of the polluter's changes, most of them harmless. This names one.
 fn find_leak(machine: Machine, start: Shadow, polluter: TestId, victim: TestId) -> Leak {
   claim is_true_leak(machine, start, polluter, victim, result)
 
@@ -117,18 +117,8 @@ fn find_leak(machine: Machine, start: Shadow, polluter: TestId, victim: TestId) 
     if is_changed and touch.read_at is not none { address } else { none }
   })
 
-  var too_few = 0, enough = suspects.size
-  while enough - too_few > 1 {
-    count = (too_few + enough) / 2
-    partial = start.recorded(machine.image, polluter, keeping_only(written, suspects[..count]))
-    if machine.passes(partial, victim) == (victim_run.outcome is :passed) {
-      enough = count
-    } else {
-      too_few = count
-    }
-  }
-
-  address = suspects[enough - 1]
+  changes_fail = victim_run.outcome is not :passed
+  address = Experiment { machine, start, written, polluter, victim, changes_fail }.culprit(suspects)
   prove address < written.heap_start
   prove victim_run.trace.touches.get(address) is some(touch)
     and touch.before != start.value(machine.image, address)
@@ -142,16 +132,5 @@ fn find_leak(machine: Machine, start: Shadow, polluter: TestId, victim: TestId) 
     after: change.after,
     written_at: change.written_at else panic("a word only changes if it's written"),
     read_at: victim_run.trace.touches[address].read_at else panic("each suspect was read"),
-  }
-}
-
-// Returns the trace without its changes to other older words. Its new blocks stay, since the
-// changes that are kept may point to them.
-fn keeping_only(trace: Trace, addresses: [Address]) -> Trace {
-  kept = Set.of(addresses)
-  Trace {
-    touches: trace.touches.filter((address, _) => address >= trace.heap_start or kept.has(address)),
-    heap_start: trace.heap_start,
-    heap_end: trace.heap_end,
   }
 }

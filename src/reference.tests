@@ -94,10 +94,13 @@ pub fn Reference.outcome(self, order: [Text]) -> Text {
 
 pub fn Reference.passes(self, order: [Text]) -> Bool { @run(order).passed() }
 
-// A word that the polluter left changed, and that the victim then read. It tips the result if the
-// victim gets its polluted result with this change and those that it read earlier, but not with
-// just those.
-pub data Change { description: Text, tips_result: Bool }
+// What a word has to do with the victim's failure, from least to most. It tips the victim if it
+// brings the failure about along with the words that were read before it, and they don't without
+// it. It causes or cures the failure if it does so by itself.
+pub type Role = bystander | tips | causes | cures
+
+// A word that the polluter left changed, and that the victim then read.
+pub data Change { description: Text, role: Role }
 
 // Returns the changes that pass from the order's last test but one to its last.
 pub fn Reference.changes(self, order: [Text]) -> List<Change> {
@@ -106,30 +109,60 @@ pub fn Reference.changes(self, order: [Text]) -> List<Change> {
   writer = @execute(before, ["test", polluter])
   reader = @execute(writer.memory, ["test", victim])
 
-  // This starts with the polluter's new blocks, and none of its changes.
-  var partial = copy writer.memory, changes = List<Change>()
-  for cell, value in before.cells { partial.cells[cell] = value }
-  for cell, read_at in reader.reads {
-    from = before.cells.get(cell) else continue
-    to = writer.memory.cells[cell]
-    if from == to { continue }
+  // This has the polluter's new blocks, and none of its changes.
+  unchanged = writer.memory.taking(before.cells.keys(), before)
+  changed = reader.reads.keys().filter(cell => unchanged.cells[cell] != writer.memory.cells[cell])
+  (passing, failing) = if reader.passed() {
+    (writer.memory, unchanged)
+  } else {
+    (unchanged, writer.memory)
+  }
 
-    was_polluted = @execute(partial, ["test", victim]).passed() == reader.passed()
-    partial.cells[cell] = to
-    is_polluted = @execute(partial, ["test", victim]).passed() == reader.passed()
+  roles = @roles(victim, changed, passing, failing, unchanged.taking(changed, passing))
+  changed.map(cell => {
+    (from, to) = (unchanged.show(unchanged.cells[cell]), unchanged.show(writer.memory.cells[cell]))
     what = if cell is :liveness(_) {
       "freed at line {writer.writes[cell]}, used"
     } else {
-      "changed from {partial.show(from)} to {partial.show(to)} at line {writer.writes[cell]}, read"
+      "changed from {from} to {to} at line {writer.writes[cell]}, read"
     }
 
-    changes.push(Change {
-      description: "{reader.name(cell)}, {what} at line {read_at}",
-      tips_result: is_polluted and not was_polluted,
-    })
+    Change {
+      description: "{reader.name(cell)}, {what} at line {reader.reads[cell]}",
+      role: roles.get(cell) else :bystander,
+    }
+  })
+}
+
+// Returns the role of each of the cells that the victim reads as it fails. `partial` starts with
+// their passing values, and gets their failing ones in turn.
+fn Reference.roles(
+  self,
+  victim: Text,
+  cells: [Cell],
+  passing: Memory,
+  failing: Memory,
+  take partial: Memory,
+) -> Map<Cell, Role> {
+  heading: List<Text> = ["test", victim]
+  real = @execute(failing, heading)
+  var roles = Map<Cell, Role>()
+  for cell in real.reads.keys().filter(cell => cells.has(cell)) {
+    had_failed = @execute(partial, heading).fails_like(real)
+    partial.cells[cell] = failing.cells[cell]
+    if not had_failed and @execute(partial, heading).fails_like(real) { roles[cell] = :tips }
+
+    alone = @execute(passing.taking([cell], failing), heading)
+    if alone.failure == real.failure and alone.line == real.line { roles[cell] = :causes }
+    if @execute(failing.taking([cell], passing), heading).passed() { roles[cell] = :cures }
   }
 
-  changes
+  roles
+}
+
+fn Memory.taking(take self, cells: [Cell], from: Memory) -> Memory {
+  for cell in cells { @cells[cell] = from.cells[cell] }
+  self
 }
 
 // Describes the first word that the order's last test reads and that doesn't have its fresh value.
@@ -151,6 +184,11 @@ pub fn Reference.first_leftover(self, order: [Text]) -> Text? {
 }
 
 fn Execution.passed(self) -> Bool { @failure is none }
+
+fn Execution.fails_like(self, other: Execution) -> Bool {
+  if @failure == "it ran out of steps" and @failure == other.failure { return true }
+  not @passed() and @line == other.line
+}
 
 fn Execution.proceed(edit self, suite: Reference) {
   loop {

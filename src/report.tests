@@ -3,7 +3,7 @@ import random
 import ./assembler { assemble }
 import ./finder { find }
 import ./random_suites { random_suite }
-import ./reference { Change, Reference, words_of }
+import ./reference { Change, Reference, Role, words_of }
 
 // Runs a random order, in which tests may repeat, and returns its lines once they've been checked.
 fn check_run(seed: u64) -> List<Text> {
@@ -36,7 +36,7 @@ test "outcomes agree on enough orders to meet every fault many times" {
 }
 
 // A report as it was read back from the output, with all the changes that it might have named.
-data Report { victim: Text, order: List<Text>, variable: Text, changes: List<Change> }
+data Report { victim: Text, order: List<Text>, variable: Text, role: Role, changes: List<Change> }
 
 fn after_label(line: Str, label: Str) -> Str {
   expect line.starts_with(label)
@@ -64,8 +64,9 @@ fn check_report(reference: Reference, text: Str) -> Report {
 
   variable = after_label(lines[1], "  variable: ")
   changes = reference.changes(order)
-  expect changes.has(Change { description: variable, tips_result: true })
-  Report { victim, order, variable, changes }
+  role = changes.first_where(change => change.description == variable)?.role else :bystander
+  expect role != :bystander and changes.all(change => Int(change.role) <= Int(role))
+  Report { victim, order, variable, role, changes }
 }
 
 fn check_none_is_missed(reference: Reference, reports: [Report]) {
@@ -137,8 +138,11 @@ test "findings agree on enough suites to meet every kind many times" {
   expect reports.count(report => report.variable.contains("pointer@")) >= 100
 
   // Naming the first change that the victim read would be wrong for these, and so would the last.
-  expect reports.count(report => not report.changes[0].tips_result) >= 100
-  expect reports.count(report => not report.changes[report.changes.size - 1].tips_result) >= 100
+  expect reports.count(report => report.changes[0].role != report.role) >= 100
+  expect reports.count(report => report.changes.last()?.role != report.role) >= 100
+  for role in [Role.tips, Role.causes, Role.cures] {
+    expect reports.count(report => report.role == role) >= 25
+  }
 
   remarks = all.flat_map(findings => findings.remarks)
   for part in ["alone: ", "reads a at", "][", "reads the block at"] {

@@ -1,0 +1,78 @@
+// Chooses which of a polluter's changes to name, by running the victim with only some of them.
+//
+// No test ever leaves such a memory, and it can fail the victim for a reason of its own, as when it
+// has a list's new head but its old length. So a failure only counts if it's like the real one.
+import ./machine { Machine, Run }
+import ./processor { Outcome }
+import ./shadow { Address, Shadow, Trace }
+import ./suite { TestId }
+
+// Trying every word by itself would take quadratic time for a victim that reads a large table.
+const max_tried_singly = 32
+
+// `written` is what the polluter does when it runs from `start`.
+pub data Experiment {
+  machine: read Machine,
+  start: read Shadow,
+  written: read Trace,
+  polluter: TestId,
+  victim: TestId,
+  changes_fail: Bool,  // The victim fails with all the changes and passes with none, or vice versa.
+}
+
+// The suspects are the changes that the victim reads after the polluter.
+pub fn Experiment.culprit(self, suspects: [Address]) -> Address {
+  claim suspects.has(result)
+
+  if suspects is [only] { return only }
+  failing = @run_with(_ => @changes_fail)
+  suspected = Set.of(suspects)
+  candidates = failing.trace.touches.filter_map((address, touch) => {
+    if touch.read_at is not none and suspected.has(address) { address } else { none }
+  })
+
+  // The best answer is a word that cures the failure by itself, or else one that causes it.
+  latest = candidates.last_items(max_tried_singly)
+  for word in reverse latest {
+    if @run_with(address => (address != word) == @changes_fail).outcome is :passed { return word }
+  }
+
+  for word in reverse latest {
+    outcome = @run_with(address => (address == word) == @changes_fail).outcome
+    if outcome == failing.outcome { return word }
+  }
+
+  // It takes several, so find one that brings the failure about along with those read before it.
+  var too_few = 0, enough = candidates.size
+  while enough - too_few > 1 {
+    count = (too_few + enough) / 2
+    first = Set.of(candidates[..count])
+    run = @run_with(address => suspected.has(address) and first.has(address) == @changes_fail)
+    if fail_alike(run.outcome, failing.outcome) { enough = count } else { too_few = count }
+  }
+
+  candidates[enough - 1]
+}
+
+// Runs the victim with just these of the polluter's changes to older words. The polluter's new
+// blocks stay, since the changes that are kept may point to them.
+fn Experiment.run_with(self, is_kept: fn(Address) -> Bool) -> Run {
+  kept = Trace {
+    touches: @written.touches.filter(
+      (address, _) => address >= @written.heap_start or is_kept(address)
+    ),
+    heap_start: @written.heap_start,
+    heap_end: @written.heap_end,
+  }
+
+  @machine.probe(@start.recorded(@machine.image, @polluter, kept), @victim)
+}
+
+// A test that spins can run out of steps at any line of its loop.
+fn fail_alike(one: Outcome, other: Outcome) -> Bool {
+  match (one, other) {
+    (:failed(_, :out_of_steps), :failed(_, :out_of_steps)) => true
+    (:failed(line, _), :failed(other_line, _)) => line == other_line
+    else => false
+  }
+}
