@@ -204,3 +204,18 @@ test "tests made of random instructions don't crash the finder" {
     expect search_and_report(text)
   }
 }
+
+test "a harmless read from a known polluter doesn't hide why the whole suite fails" {
+  expect orders("""
+    global x; global y; global z; global noise
+    test known; store z, 2; store noise, 1; end
+    test cleaner; store z, 0; end
+    test a; store x, 1; end
+    test b; store y, 1; end
+    test victim
+      load r0, x; load r1, y; add r0, r0, r1; load r1, z; add r0, r0, r1
+      load r1, {each("x", "noise")}; expect r0 < 2
+    end
+    """)
+    == ["known victim", "a b victim"]
+}
