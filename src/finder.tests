@@ -219,3 +219,39 @@ test "a harmless read from a known polluter doesn't hide why the whole suite fai
     """)
     == ["known victim", "a b victim"]
 }
+
+// The victim fails if `known` ran since `cleaner` last did, or if both `a` and `b` have run.
+test "the tests that fail a run are reported, in any order and whichever share a counter" {
+  bodies: List<(Str, Str)> = [
+    ("known", "store z, 2"),
+    ("cleaner", "store z, 0"),
+    ("a", "store x, 1"),
+    ("b", "store y, 1"),
+    ("victim", "load r0, x; load r1, y; load r2, z; add r0, r0, r1; add r0, r0, r2; expect r0 < 2"),
+  ]
+
+  var rng = random.new(1)
+  for _ in 0..3000 {
+    var tests = copy bodies, text = "global x; global y; global z; global n"
+    rng.shuffle(edit tests)
+    for (name, body) in tests {
+      count = if rng.below(2) == 0 { "load r9, n; add r9, r9, 1; store n, r9" } else { "" }
+      text.add("; test {name}; {count}; {body}; end")
+    }
+
+    found = orders(text)
+    expect found.has("known victim")
+    for run in [tests, tests.reversed()] {
+      var is_dirty = false, order = ""
+      for (name, _) in run {
+        match name {
+          "known" | "cleaner" => is_dirty = name == "known"
+          "a" | "b" => order.add("{name} ")
+          else => break
+        }
+      }
+
+      if order is "a b " | "b a " and not is_dirty { expect found.has("{order}victim") }
+    }
+  }
+}
