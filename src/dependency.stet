@@ -3,7 +3,7 @@
 import ./culprit { Experiment }
 import ./machine { Machine }
 import ./processor { Outcome }
-import ./shadow { Address, Shadow, Word }
+import ./shadow { Address, Shadow, Trace, Word }
 import ./suite { TestId }
 import ./variable { Variable, variable_at }
 
@@ -11,7 +11,14 @@ import ./variable { Variable, variable_at }
 pub data Trial { order: List<TestId>, outcome: Outcome }
 
 // A change that the polluter left behind and the victim read.
-pub data Leak { variable: Variable, before: Word, after: Word, written_at: Size, read_at: Size }
+pub data Leak {
+  variable: Variable,
+  address: Address,
+  before: Word,
+  after: Word,
+  written_at: Size,
+  read_at: Size,
+}
 
 pub data Dependency {
   polluter: TestId,
@@ -19,6 +26,12 @@ pub data Dependency {
   polluted: Trial,
   control: Trial,
   leak: Leak,
+}
+
+// Whether a run of the victim, from this memory, read the variable as the polluter left it.
+pub fn Dependency.is_met_in(self, shadow: Shadow, trace: Trace) -> Bool {
+  trace.touches.get(@leak.address)?.read_at is not none
+    and shadow.last_changer(@leak.address) == @polluter
 }
 
 // Whether the run command would print this outcome last, if it were given this order.
@@ -47,8 +60,8 @@ spec fn is_true_leak(
   written = machine.probe(start, polluter).trace
   polluted = start.recorded(machine.image, polluter, written)
   seen = machine.probe(polluted, victim).trace
-  leak.variable.address_in(seen) is some(named)
-    and Address.of(named) is some(address)
+  address = leak.address
+  leak.variable.address_in(seen) == address
     and leak.before != leak.after
     and start.value(machine.image, address) == leak.before
     and polluted.value(machine.image, address) == leak.after
@@ -128,6 +141,7 @@ fn find_leak(machine: Machine, start: Shadow, polluter: TestId, victim: TestId) 
   change = written.touches[address]
   Leak {
     variable: variable_at(victim_run.trace, address),
+    address,
     before: change.before,
     after: change.after,
     written_at: change.written_at else panic("a word only changes if it's written"),

@@ -20,6 +20,7 @@ test "a confirmed dependency has both runs, and the change between them" {
     control: Trial { order: [1], outcome: :passed },
     leak: Leak {
       variable: global(0),
+      address: 0,
       before: :number(3),
       after: :number(0),
       written_at: 3,

@@ -34,8 +34,9 @@ pub fn find(machine: Machine) -> List<Verdict> {
 
   survey = Survey.new(machine)
   tests = machine.all_tests()
-  sweeps = [Sweep.new(machine, tests), Sweep.new(machine, tests.reversed())]
-  parallel.map(tests, victim => investigate(machine, survey, sweeps, victim))
+  by_pairs = parallel.map(tests, victim => try_pairs(machine, survey, victim))
+  sweeps = [run_sweep(machine, tests, by_pairs), run_sweep(machine, tests.reversed(), by_pairs)]
+  parallel.map(tests, victim => follow_sweeps(machine, sweeps, victim, by_pairs[victim]))
 }
 
 spec fn is_true_of(machine: Machine, victim: TestId, verdict: Verdict) -> Bool {
@@ -62,8 +63,31 @@ spec fn needs_each_test(machine: Machine, dependency: Dependency) -> Bool {
   }
 }
 
-fn investigate(machine: Machine, survey: Survey, sweeps: [Sweep], victim: TestId) -> Verdict {
+fn try_pairs(machine: Machine, survey: Survey, victim: TestId) -> Verdict {
   proved require survey.has_outcomes_of(machine)
+  claim is_true_of(machine, victim, result)
+
+  var dependencies = List<Dependency>(), orders_tried = 0
+  for polluter in survey.polluters_of(machine, victim, edit orders_tried) {
+    dependencies.push(confirm(machine, [], polluter, victim) else panic("a run is repeatable"))
+  }
+
+  Verdict { alone: survey.solos[victim].outcome, dependencies, unconfirmed: none, orders_tried }
+}
+
+fn run_sweep(machine: Machine, order: [TestId], by_pairs: [Verdict]) -> Sweep {
+  proved require every later in 0..order.size {
+    every at in 0..later { order[at] != order[later] }
+  }
+
+  Sweep.new(machine, order, (test, shadow, trace) => {
+    by_pairs[test].dependencies.any(dependency => dependency.is_met_in(shadow, trace))
+  })
+}
+
+// Adds a longer order for each sweep in which the victim's pairs don't account for its result.
+fn follow_sweeps(machine: Machine, sweeps: [Sweep], victim: TestId, by_pairs: Verdict) -> Verdict {
+  proved require is_true_of(machine, victim, by_pairs)
   claim is_true_of(machine, victim, result)
   claim if result.dependencies.is_empty() {
     every sweep in sweeps {
@@ -71,24 +95,25 @@ fn investigate(machine: Machine, survey: Survey, sweeps: [Sweep], victim: TestId
     }
   }
 
-  var dependencies = List<Dependency>(), orders_tried = 0
-  for polluter in survey.polluters_of(machine, victim, edit orders_tried) {
-    dependencies.push(confirm(machine, [], polluter, victim) else panic("a run is repeatable"))
-  }
-
-  passes_alone = survey.passes_alone(victim)
+  var dependencies = by_pairs.dependencies, orders_tried = by_pairs.orders_tried
+  passes_alone = by_pairs.alone is :passed
+  has_pairs = not dependencies.is_empty()
+  known = Set.of(dependencies.map(dependency => dependency.polluter))
   for sweep in sweeps {
     invariant all_hold(machine, victim, dependencies)
 
     step = sweep.steps[victim]
     if step.passed == passes_alone { continue }
+    if step.is_explained and has_pairs { continue }
 
-    // If the victim read from a known polluter, a longer order would most likely repeat that
-    // report.
-    polluters = Set.of(dependencies.map(dependency => dependency.polluter))
-    if step.sources.any(source => polluters.has(source)) { continue }
+    // The known polluters are left out, or the order might shrink to one that's already reported.
+    suspects = sweep.history(victim).filter(test => not known.has(test))
+    if has_pairs {
+      orders_tried += 1
+      if machine.passes(machine.after(suspects), victim) == passes_alone { continue }
+    }
 
-    var earlier = shrink(sweep.history(victim), edit orders_tried, order => {
+    var earlier = shrink(suspects, edit orders_tried, order => {
       machine.passes(machine.after(order), victim) != passes_alone
     })
 
@@ -98,11 +123,10 @@ fn investigate(machine: Machine, survey: Survey, sweeps: [Sweep], victim: TestId
     }
 
     polluter = earlier.pop() else panic("the victim's result differs from its result alone")
-    if polluters.has(polluter) { continue }
     dependencies.push(confirm(machine, earlier, polluter, victim) else panic("each test is needed"))
   }
 
   leftovers = sweeps.filter_map(sweep => sweep.steps[victim].first_leftover)
   unconfirmed: LeftoverRead? = if dependencies.is_empty() { leftovers.first() } else { none }
-  Verdict { alone: survey.solos[victim].outcome, dependencies, unconfirmed, orders_tried }
+  Verdict { alone: by_pairs.alone, dependencies, unconfirmed, orders_tried }
 }

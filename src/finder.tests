@@ -73,21 +73,25 @@ test "an equal copy of a block doesn't restore the pointer to it" {
     == ["copier victim"]
 }
 
-test "a longer order is left out of a run in which the victim read from a known polluter" {
-  (last_read, expected) = each(("x", "known victim, a b victim"), ("noise", "known victim"))
+test "a longer order is left out of a run in which the victim read a reported change" {
   expect orders("""
-    global x; global y; global z; global noise
-    test known; store z, 2; store noise, 1; end
-    test cleaner; store z, 0; end
+    global x; global y; global z
+    test known; store z, 2; end
     test a; store x, 1; end
     test b; store y, 1; end
-    test victim
-      load r0, x; load r1, y; add r0, r0, r1; load r1, z; add r0, r0, r1; load r1, {last_read}
-      expect r0 < 2
-    end
+    test victim; load r0, x; load r1, y; add r0, r0, r1; load r1, z; add r0, r0, r1; expect r0 < 2; end
     """)
-      .join(", ")
-    == expected
+    == ["known victim"]
+}
+
+test "a longer order is left out of a run that only fails with a known polluter" {
+  expect orders("""
+    global x; global y
+    test known; store x, 1; end
+    test mover; load r0, x; store y, r0; store x, 0; end
+    test victim; load r0, x; load r1, y; expect r0 == r1; end
+    """)
+    == ["known victim"]
 }
 
 test "a word that has its fresh value again isn't a leftover" {

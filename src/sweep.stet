@@ -9,11 +9,21 @@ import ./variable { Variable, variable_at }
 pub data LeftoverRead { variable: Variable, changed_by: TestId, line: Size }
 
 // A test's sources are the last changers of the words that it read.
-pub data Step { passed: Bool, sources: List<TestId>, first_leftover: LeftoverRead? }
+pub data Step {
+  passed: Bool,
+  is_explained: Bool,
+  sources: List<TestId>,
+  first_leftover: LeftoverRead?,
+}
 
 pub type Sweep { order: List<TestId>, pub readonly steps: Map<TestId, Step> }
 
-pub fn Sweep.new(machine: Machine, take order: List<TestId>) -> Sweep {
+// `is_explained` says whether a test's run meets a dependency that's already known.
+pub fn Sweep.new(
+  machine: Machine,
+  take order: List<TestId>,
+  is_explained: pure fn(TestId, Shadow, Trace) -> Bool,
+) -> Sweep {
   proved require every later in 0..order.size {
     every at in 0..later { order[at] != order[later] }
   }
@@ -39,6 +49,7 @@ pub fn Sweep.new(machine: Machine, take order: List<TestId>) -> Sweep {
 
     steps[test] = Step {
       passed: run.outcome is :passed,
+      is_explained: is_explained(test, shadow, run.trace),
       sources: sources.keys(),
       first_leftover: first_leftover(machine, shadow, run.trace),
     }
