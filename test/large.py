@@ -30,6 +30,19 @@ def search(suite, confirmed):
     return found.stdout
 
 
+def cpu_seconds(command):
+    start = os.times()
+    pollution(command, "large.suite")
+    return os.times().children_user - start.children_user
+
+
+def search_quickly(suite, confirmed):
+    """A search that's linear costs about five runs of the suite, and a quadratic one hundreds."""
+    search(suite, confirmed)
+    finding, running = cpu_seconds("find"), cpu_seconds("run")
+    assert finding < 2 + 30 * running, f"find took {finding:.1f} s, and run {running:.1f} s"
+
+
 def many_tests_need_few_orders():
     """Each test has a global of its own, but one in a hundred writes to its neighbor's."""
     report = search("".join(
@@ -60,7 +73,20 @@ def one_word_of_many_is_named():
     assert "variable: table[77777], changed from 0 to 1" in report
 
 
+def a_shared_counter_is_cheap():
+    search_quickly(COUNTER + "global g;test a;store g, 1;end;test b;load r0, g;expect r0 == 0;end;"
+        + "".join(f"test t{n};call bump;end;" for n in range(30_000)), confirmed=1)
+
+
+def many_victims_of_a_chain_are_cheap():
+    search_quickly("global a;global b;test a;store a, 1;end;test b;load r0, a;store b, r0;end;"
+        + "".join(f"test t{n};load r0, b;expect r0 == 0;end;" for n in range(100_000)),
+        confirmed=100_000)
+
+
 many_tests_need_few_orders()
 a_shared_counter_does_not_hide_a_chain()
 a_pool_runs_out()
 one_word_of_many_is_named()
+many_victims_of_a_chain_are_cheap()
+a_shared_counter_is_cheap()
