@@ -1,6 +1,7 @@
 #!/usr/bin/env python3
 """Searches large suites with the built program, and replays printed orders in new processes."""
 import os
+import random
 import re
 import subprocess
 
@@ -84,9 +85,31 @@ def many_victims_of_a_chain_are_cheap():
         confirmed=100_000)
 
 
+def a_mix_of_harmless_habits_is_cheap():
+    """Each test has some of the habits, and one in a hundred also pollutes its neighbor."""
+    habits = [
+        "call bump",
+        "load r0, cache;if r0 != 0 goto hit;alloc r0, 1;store r0[0], 5;store cache, r0;hit:;"
+        "load r0, r0[0]",
+        "load r0, mode;store mode, {mode}",
+        "load r0, saved;store saved, {n};store saved, r0",
+        "store scratch, {n};load r0, scratch",
+        "alloc r0, 1;store r0[0], {n};store last_result, r0",
+    ]
+    rng = random.Random(1)
+    suite = [COUNTER, "global cache;global mode;global saved;global scratch;global last_result"]
+    for n in range(50_000):
+        suite.append(f"global g{n};test t{n}")
+        suite += [habit.format(n=n, mode=n % 3) for habit in habits if rng.random() < 0.5]
+        suite.append(f"load r0, g{n};expect r0 == 0;store g{n + (n % 100 == 0)}, 1;end")
+
+    search_quickly(";".join(suite), confirmed=500)
+
+
 many_tests_need_few_orders()
 a_shared_counter_does_not_hide_a_chain()
 a_pool_runs_out()
 one_word_of_many_is_named()
 many_victims_of_a_chain_are_cheap()
 a_shared_counter_is_cheap()
+a_mix_of_harmless_habits_is_cheap()
