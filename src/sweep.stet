@@ -10,26 +10,27 @@ pub data LeftoverRead { variable: Variable, changed_by: TestId, line: Size }
 
 // A test's sources are the last changers of the words that it read.
 pub data Step {
+  position: Size,
   passed: Bool,
   is_explained: Bool,
   sources: List<TestId>,
   first_leftover: LeftoverRead?,
 }
 
-pub type Sweep { order: List<TestId>, pub readonly steps: Map<TestId, Step> }
+pub type Sweep { pub readonly steps: Map<TestId, Step> }
 
 // `is_explained` says whether a test's run meets a dependency that's already known.
 pub fn Sweep.new(
   machine: Machine,
-  take order: List<TestId>,
+  order: [TestId],
   is_explained: pure fn(TestId, Shadow, Trace) -> Bool,
 ) -> Sweep {
   proved require every later in 0..order.size {
     every at in 0..later { order[at] != order[later] }
   }
 
-  claim every at, test in old order {
-    result.steps.get(test)?.passed == machine.passes_after((old order)[..at], test)
+  claim every at, test in order {
+    result.steps.get(test)?.passed == machine.passes_after(order[..at], test)
   }
 
   var shadow = machine.fresh(), steps = Map<TestId, Step>()
@@ -48,6 +49,7 @@ pub fn Sweep.new(
     }
 
     steps[test] = Step {
+      position,
       passed: run.outcome is :passed,
       is_explained: is_explained(test, shadow, run.trace),
       sources: sources.keys(),
@@ -57,7 +59,7 @@ pub fn Sweep.new(
     shadow.record(machine.image, test, run.trace)
   }
 
-  Sweep { order, steps }
+  Sweep { steps }
 }
 
 fn first_leftover(machine: Machine, shadow: Shadow, trace: Trace) -> LeftoverRead? {
@@ -83,5 +85,7 @@ pub fn Sweep.history(self, victim: TestId) -> List<TestId> {
     }
   }
 
-  @order.filter(test => found.has(test))
+  var history = found.keys()
+  history.sort_by_int(test => @steps[test].position)
+  history
 }
