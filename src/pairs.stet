@@ -4,15 +4,16 @@
 // a word which the victim reads when it's alone is a suspect. And after one suspect has been tried,
 // so in effect has every other that leaves the same values in the words that the victim just read.
 import parallel
-import ./machine { Machine }
+import ./crowds { Crowds, Suspect }
+import ./machine { Machine, Run }
 import ./processor { Outcome }
 import ./shadow { Address, Shadow, Trace, Word }
 import ./suite { TestId }
 
 pub data Solo { outcome: Outcome, shadow: Shadow }
 
-// What each test does alone, and which tests then leave each word of the fresh image changed.
-pub type Survey { pub readonly solos: List<Solo>, changers: Map<Address, List<TestId>> }
+// What each test does alone.
+pub type Survey { pub readonly solos: List<Solo>, crowds: Crowds }
 
 pub spec fn Survey.has_outcomes_of(self, machine: Machine) -> Bool {
   @solos.size == machine.suite.tests.size
@@ -28,14 +29,8 @@ pub fn Survey.new(machine: Machine) -> Survey {
     Solo { outcome, shadow }
   })
 
-  var changers = Map<Address, List<TestId>>()
-  for test, solo in solos {
-    for address, _ in solo.shadow.leftovers {
-      if address < machine.image.size { changers.get_or_insert(address, []).push(test) }
-    }
-  }
-
-  Survey { solos, changers }
+  crowds = Crowds.new(solos, machine.image.size)
+  Survey { solos, crowds }
 }
 
 pub fn Survey.passes_alone(self, test: TestId) -> Bool { @solos[test].outcome is :passed }
@@ -47,19 +42,31 @@ pub fn Survey.polluters_of(
   victim: TestId,
   edit tried: Int,
 ) -> List<TestId> {
-  var polluters = List<TestId>(), pending: List<List<TestId>> = [@suspects(machine, victim)]
-  while pending.pop() is some(group) {
-    sample = group.first() else continue
-    run = machine.probe(@solos[sample].shadow, victim)
+  (alone, image_end) = (machine.probe(machine.fresh(), victim).trace, machine.image.size)
+  var apart = Set.of([victim])  // A test isn't a suspect for its own result.
+  var suspects = @crowds.split(@crowds.suspects(alone), alone, image_end, edit apart)
+  suspects.retain(suspect => not @view(suspect.test, alone, image_end).is_empty())
+
+  var polluters = List<TestId>(), pending: List<List<Suspect>> = [suspects]
+  loop {
+    var group = pending.pop() else break
+    sample = group.first()?.test else continue
+    Run { outcome, trace } = machine.probe(@solos[sample].shadow, victim)
     tried += 1
 
-    sample_view = view(@solos[sample].shadow, run.trace)
-    for seen, tests in group.group_by(test => view(@solos[test].shadow, run.trace)) {
-      if seen != sample_view {
-        pending.push(tests)
-      } else if (run.outcome is :passed) != @passes_alone(victim) {
-        polluters.extend(tests)
-      }
+    // Every test's new blocks start at the same address, so only compare those of the suspects that
+    // agree on the image. The others would be split up by blocks that the victim may never reach.
+    for end in [image_end, trace.heap_start] {
+      parts = @crowds.split(group, trace, end, edit apart)
+      var by_view = parts.group_by(suspect => @view(suspect.test, trace, end))
+      group =
+        by_view.swap_remove(@view(sample, trace, end)) else panic("the sample is in its group")
+      for _, others in take by_view { pending.push(others) }
+      if end == trace.heap_start { break }
+    }
+
+    if (outcome is :passed) != @passes_alone(victim) {
+      for suspect in group { polluters.append(@crowds.tests_of(suspect, apart)) }
     }
   }
 
@@ -67,32 +74,13 @@ pub fn Survey.polluters_of(
   polluters
 }
 
-fn Survey.suspects(self, machine: Machine, victim: TestId) -> List<TestId> {
-  var suspects = Set<TestId>()
-  for address, touch in machine.probe(machine.fresh(), victim).trace.touches {
-    if touch.read_at is not none and @changers.get(address) is some(tests) {
-      suspects.extend(tests)
-    }
-  }
-
-  suspects.swap_remove(victim)
-  suspects.keys()
-}
-
-// Returns the leftovers in the words that a trace read, by address. It goes through the smaller of
-// the two tables, so that one large test doesn't slow the search for every other.
-fn view(shadow: Shadow, trace: Trace) -> List<(Address, Word)> {
-  var seen = if shadow.leftovers.size <= trace.touches.size {
-    shadow.leftovers.filter_map((address, _) => seen_at(shadow, trace, address))
-  } else {
-    trace.touches.filter_map((address, _) => seen_at(shadow, trace, address))
-  }
+// Returns what a test leaves behind alone in the words below `end` that a trace read, by address.
+fn Survey.view(self, test: TestId, trace: Trace, end: Address) -> List<(Address, Word)> {
+  var seen = List<(Address, Word)>()
+  trace.each_read_in(@solos[test].shadow.leftovers, (address, leftover) => {
+    if address < end { seen.push((address, leftover.value)) }
+  })
 
   seen.sort_by(entry => entry.0)
   seen
-}
-
-fn seen_at(shadow: Shadow, trace: Trace, address: Address) -> (Address, Word)? {
-  if trace.touches.get(address)?.read_at is none { return none }
-  (address, (try shadow.leftovers.get(address)).value)
 }

@@ -1,4 +1,5 @@
 import ./helpers { boot }
+import ./random_suites { random_suite }
 
 // Returns the polluters of the suite's first test, and how many orders it took to find them.
 fn search(text: Str) -> (List<TestId>, Int) {
@@ -47,4 +48,34 @@ test "tests that leave the same pointer to different contents are told apart" {
     test right; alloc r0, 1; store r0[0], 1; store cache, r0; end
     """)
     == ([2], 2)
+}
+
+test "a test is told from its crowd by a rare change that's only read once the victim is polluted" {
+  odd_one = each(1..=9)
+  var text = """
+    global is_cached; global value
+    test victim; load r0, is_cached; if r0 == 0 goto done; load r0, value; expect r0 == 0; done:; end
+    """
+  for n in 1..=9 {
+    text.add(
+      "; test t{n}; store is_cached, 1; store value, {if n == odd_one { 1 } else { 0 }}; end"
+    )
+  }
+
+  expect search(text) == ([odd_one], 2)
+}
+
+test "suites that are large enough for crowds give the same polluters as trying every pair" {
+  set_time_limit(120s)
+  for seed in 0..200 {
+    machine = boot(random_suite(u64(seed), max_tests: 60))
+    (survey, tests) = (Survey.new(machine), machine.all_tests())
+    for victim in tests {
+      var tried = 0
+      alone = machine.passes(machine.fresh(), victim)
+      expect survey.polluters_of(machine, victim, edit tried) == tests.filter(
+        test => test != victim and machine.passes(machine.after([test]), victim) != alone
+      )
+    }
+  }
 }

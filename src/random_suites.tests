@@ -118,7 +118,7 @@ fn random_phrase(edit rng: random.Rng, vocabulary: Vocabulary, label: Str) -> Te
   text
 }
 
-pub fn random_suite(seed: u64) -> Text {
+pub fn random_suite(seed: u64, max_tests: Int = 7) -> Text {
   var rng = random.new(seed)
   vocabulary = Vocabulary {
     numbers: List.filled_by(2 + rng.below(3), _ => pick(edit rng, number_places)),
@@ -127,7 +127,7 @@ pub fn random_suite(seed: u64) -> Text {
   }
 
   var text = "limit {50 + rng.below(40)}; {shared_part}\n"
-  for test in 0..2 + rng.below(6) {
+  for test in 0..2 + rng.below(max_tests - 1) {
     text.add("test t{test}; ")
     for phrase in 0..1 + rng.below(3) { text.add(random_phrase(edit rng, vocabulary, "l{phrase}")) }
     text.add("end\n")

@@ -27,6 +27,20 @@ pub data Touch {
 // allocated lie between `heap_start` and `heap_end`, and only the reachable ones have touches.
 pub data Trace { touches: Map<Address, Touch>, heap_start: Address, heap_end: Address }
 
+// Visits the table's entry for each word that the trace read, in any order. It goes through the
+// smaller of the two, so that one large test doesn't slow the search for every other.
+pub fn Trace.each_read_in<V>(self, entries: Map<Address, V>, visit: fn(Address, V)) {
+  if entries.size <= @touches.size {
+    for address, entry in entries {
+      if @touches.get(address)?.read_at is not none { visit(address, entry) }
+    }
+  } else {
+    for address, touch in @touches {
+      if touch.read_at is not none and entries.get(address) is some(entry) { visit(address, entry) }
+    }
+  }
+}
+
 pub data Leftover { value: Word, changed_by: TestId }
 
 pub type Shadow { pub readonly leftovers: Map<Address, Leftover>, pub readonly heap_end: Address }
