@@ -79,7 +79,9 @@ test "a longer order is left out of a run in which the victim read a reported ch
     test known; store z, 2; end
     test a; store x, 1; end
     test b; store y, 1; end
-    test victim; load r0, x; load r1, y; add r0, r0, r1; load r1, z; add r0, r0, r1; expect r0 < 2; end
+    test victim
+      load r0, x; load r1, y; add r0, r0, r1; load r1, z; add r0, r0, r1; expect r0 < 2
+    end
     """)
     == ["known victim"]
 }
@@ -92,6 +94,20 @@ test "a longer order is left out of a run that only fails with a known polluter"
     test victim; load r0, x; load r1, y; expect r0 == r1; end
     """)
     == ["known victim"]
+}
+
+test "a longer order is still sought if leaving out a known polluter hides the problem" {
+  expect orders("""
+    global x; global y; global z
+    test a; store x, 1; end
+    test b; store y, 1; end
+    test known; store z, 2; end
+    test cleaner; load r0, z; store z, 0; if r0 != 0 goto done; store x, 0; done:; end
+    test victim
+      load r0, x; load r1, y; add r0, r0, r1; load r1, z; add r0, r0, r1; expect r0 < 2
+    end
+    """)
+    == ["known victim", "a b victim"]
 }
 
 test "a word that has its fresh value again isn't a leftover" {
