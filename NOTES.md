@@ -25,8 +25,8 @@
   all of them are needed.
 - A victim gets a report for each test that pollutes it single-handed, and at most one longer order
   for each direction of the suite. It gets no longer order from a run in which it read a reported
-  variable as its polluter left it, or if the tests behind its reads there need such a polluter to
-  change its result. So one cause can hide another: search again after mending those reported.
+  variable as its polluter left it, or whose tests shrink to just such a polluter. So one cause can
+  hide another: search again after mending those that are reported.
 - Each report names one variable. It's a word that cures the victim's failure by itself, or else one
   that causes that very failure by itself, of the last 32 changed words that the failing run read.
   If there's neither, it's one that brings about a failure at the same line along with those read

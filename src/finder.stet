@@ -106,11 +106,12 @@ fn follow_sweeps(machine: Machine, sweeps: [Sweep], victim: TestId, by_pairs: Ve
     if step.passed == passes_alone { continue }
     if step.is_explained and has_pairs { continue }
 
-    // The known polluters are left out, or the order might shrink to one that's already reported.
-    suspects = sweep.history(victim).filter(test => not known.has(test))
-    if has_pairs {
+    // The known polluters are left out if they can be, or the order might shrink to one of them.
+    var suspects = sweep.history(victim)
+    others = suspects.filter(test => not known.has(test))
+    if others.size < suspects.size {
       orders_tried += 1
-      if machine.passes(machine.after(suspects), victim) == passes_alone { continue }
+      if machine.passes(machine.after(others), victim) != passes_alone { suspects = others }
     }
 
     var earlier = shrink(suspects, edit orders_tried, order => {
@@ -123,6 +124,7 @@ fn follow_sweeps(machine: Machine, sweeps: [Sweep], victim: TestId, by_pairs: Ve
     }
 
     polluter = earlier.pop() else panic("the victim's result differs from its result alone")
+    if known.has(polluter) { continue }
     dependencies.push(confirm(machine, earlier, polluter, victim) else panic("each test is needed"))
   }
 
