@@ -6,7 +6,14 @@
 - **Is a test that only passes after another one a victim?** We say yes, since its result depends on
   what was left behind. The report says "needs" in place of "pollutes".
 - **How long may a test run?** The spec gives no limit, but a leftover lock can make a test spin
-  forever. A test fails after 1,000,000 steps, unless the suite sets another limit.
+  forever. A test fails after 1,000,000 steps, unless the suite sets another limit. That's also the
+  only limit on its memory: at the highest, one test can take about 8 GB on each core.
+- **Has a test restored a value if it puts back the fresh one, and not the one that it found?** We say
+  no. If `both` sets x and y, `tidy` resets just x, and the victim expects them to be equal, the report
+  is that `tidy` pollutes it, in the order `both tidy victim`. The alternative is to blame `both`.
+- **Should more orders of three or more tests be tried?** If a victim only fails after both `a` and
+  `b`, and the suite has it between them, nothing is confirmed and `find` exits with 0. Also running
+  each test after all the others would find that, at the cost of a run of the suite for each test.
 
 ## Rules that must always hold
 1. A dependency is called confirmed only when two actual runs give the victim different results.
@@ -45,3 +52,4 @@
 - `run` may be given the same test twice, but `find` never repeats a test in an order.
 - A setup that fails makes the suite a bad one, with exit code 2. It has the same step limit as a test.
 - A name has ASCII letters, digits and underscores, and doesn't start with a digit.
+- A line ends at LF or CR LF. A lone CR doesn't end a line, or a comment.

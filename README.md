@@ -68,7 +68,7 @@ Below, R is a register, and A and B are registers or decimal numbers.
 
 A test also fails if it mixes up numbers and pointers, uses a block that's freed or too short, asks
 for a block of no words, divides by 0, pops an empty stack or runs out of steps. Each instruction is a
-step, and so is each word allocated. The limit can be up to 1,000,000,000.
+step, and so are `end` and each word allocated. The limit can be up to 1,000,000,000.
 
 ## How it searches
 
@@ -80,9 +80,14 @@ step, and so is each word allocated. The limit can be up to 1,000,000,000.
    three or more tests, and shows in neither direction, isn't found.
 3. Each suspicion is confirmed by two runs from a fresh machine.
 
-On four cores, 100,000 small tests with 1,000 polluters take 0.3 s. Two shapes cost quadratic time:
-5,000 tests that all read one global and each leave it a different value take 2 s, and 1,000 tests
-that drain a pool of 500, so that every order is 501 long, take 10 s.
+On four cores, 100,000 small tests with 1,000 polluters take under a second, even if they all share a
+counter or a cache. These shapes are slower:
+- Many tests read a word that many change, and few of them leave memory alike. That's quadratic: 5,000
+  tests that each leave one global a different value take 2 s.
+- Many victims need a longer order, and share a word such as a counter with the rest. That's quadratic
+  too, and 5,000 take 1 s.
+- The orders are long. That's cubic: 1,000 tests that drain a pool of 500 take 10 s, and twice as
+  many with twice the pool take eight times as long.
 
 ## What's proved, and what's only tested
 
@@ -95,8 +100,9 @@ Proved of what the search returns, for any suite on which it finishes:
   restores a value isn't blamed for it. The victim then read that word, the name follows pointers
   that the victim read, and the two values and two lines are the ones noted in those runs.
 - Without any one of the other tests in a reported order, the victim has the result that it has alone.
-- A test whose result changes when the whole suite runs forward or backward gets a report. If the
-  search couldn't make one it would stop with a panic, and that it never does is only tested.
+- A test whose result changes when the whole suite runs forward or backward gets a report, though
+  not always of each cause, or of the one in that run. If the search couldn't make one it would stop
+  with a panic, and that it never does is only tested.
 
 Proved of the machine:
 - To a running test, memory acts as one flat array: a load gives the last value stored. Of the words
@@ -114,10 +120,11 @@ Only tested, on thousands of random suites with nested and cyclic blocks, loops,
 limits. What's printed is compared with a second, plain machine that runs a suite from its text
 (src/reference.tests):
 - The assembler, the setup and the instructions: each outcome, with its line and its reason.
-- That no pair of tests is missed, and that the variable is chosen as NOTES.md says. The proof would
-  allow any change that the victim read, even a harmless one.
+- That no pair of tests is missed, that no order repeats a test, and that the variable is chosen as
+  NOTES.md says. The proof would allow any change that the victim read, even a harmless one.
 - The wording and order of the reports, the `unconfirmed:` and `alone:` lines, and the counts of tests
   and dependencies. A few such suites go through the whole command, for its exit codes.
 
-Examples check the errors for a bad suite and the count of suggested orders. That the search as a whole
-neither crashes nor hangs is only tested, on damaged, random and large suites.
+Examples check the errors for a bad suite, the count of suggested orders, and when a victim of a pair
+gets a longer order too. That the search as a whole neither crashes nor hangs is only tested, on
+damaged, random and large suites.

@@ -1,6 +1,5 @@
 // Sorts tests into crowds by what they leave behind alone, so that a search can take a crowd as one
-// suspect. Otherwise a counter that every test bumps would send each victim through the whole
-// suite.
+// suspect. Otherwise a shared counter would send each victim through the whole suite.
 //
 // A crowd's tests make the same common changes. Each may make rare ones too, and has to be taken
 // apart from its crowd if the victim reads one of those words.

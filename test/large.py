@@ -38,7 +38,7 @@ def cpu_seconds(command):
 
 
 def search_quickly(suite, confirmed):
-    """A search that's linear costs about five runs of the suite, and a quadratic one hundreds."""
+    """A search that's linear costs under ten runs of the suite, and a quadratic one hundreds."""
     search(suite, confirmed)
     finding, running = cpu_seconds("find"), cpu_seconds("run")
     assert finding < 2 + 30 * running, f"find took {finding:.1f} s, and run {running:.1f} s"
