@@ -85,7 +85,7 @@ counter or a cache. These shapes are slower:
 - Many tests read a word that many change, and few of them leave memory alike. That's quadratic: 5,000
   tests that each leave one global a different value take 2 s.
 - Many victims need a longer order, and share a word such as a counter with the rest. That's quadratic
-  too, and 5,000 take 1 s.
+  too, and 5,000 take 1.5 s.
 - The orders are long. That's cubic: 1,000 tests that drain a pool of 500 take 10 s, and twice as
   many with twice the pool take eight times as long.
 
