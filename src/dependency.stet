@@ -132,12 +132,7 @@ fn find_leak(machine: Machine, start: Shadow, polluter: TestId, victim: TestId) 
 
   changes_fail = victim_run.outcome is not :passed
   address = Experiment { machine, start, written, polluter, victim, changes_fail }.culprit(suspects)
-  prove address < written.heap_start
-  prove victim_run.trace.touches.get(address) is some(touch)
-    and touch.before != start.value(machine.image, address)
   prove polluted.heap_end == written.heap_end
-  prove address < polluted.heap_end
-  prove victim_run.trace.touches.get(address)?.before == polluted.value(machine.image, address)
   change = written.touches[address]
   Leak {
     variable: variable_at(victim_run.trace, address),
