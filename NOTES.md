@@ -1,16 +1,6 @@
 # Notes
 
 ## Open questions about the spec
-- **What counts as a different result?** We took it to mean passing or failing. A test that fails in
-  two orders, for two different reasons, is simply broken, and isn't called a victim.
-- **Is a test that only passes after another one a victim?** We say yes, since its result depends on
-  what was left behind. The report says "needs" in place of "pollutes".
-- **How long may a test run?** The spec gives no limit, but a leftover lock can make a test spin
-  forever. A test fails after 1,000,000 steps, unless the suite sets another limit. That's also the
-  only limit on its memory: at the highest, one test can take about 8 GB on each core.
-- **Has a test restored a value if it puts back the fresh one, and not the one that it found?** We say
-  no. If `both` sets x and y, `tidy` resets just x, and the victim expects them to be equal, the report
-  is that `tidy` pollutes it, in the order `both tidy victim`. The alternative is to blame `both`.
 - **Should more orders of three or more tests be tried?** If a victim only fails after both `a` and
   `b`, and the suite has it between them, nothing is confirmed and `find` exits with 0. Also running
   each test after all the others would find that, at the cost of a run of the suite for each test.
@@ -27,6 +17,15 @@
    more memory than the computer has, which ends the program with 102.)
 
 ## Other rules
+- A result is passing or failing. A test that fails in two orders, for two different reasons, is
+  simply broken, and isn't called a victim.
+- A test that only passes after another one is a victim too. The report says "needs" in place of
+  "pollutes".
+- The step limit is the only bound on a test's memory: at the highest, one test can take about 8 GB on
+  each core.
+- To restore a value is to put back the one that the test found, and not the fresh one. If `both` sets
+  x and y, `tidy` resets just x, and the victim expects them to be equal, the report is that `tidy`
+  pollutes it, in the order `both tidy victim`.
 - To restore a pointer is to put back the same pointer. An equal copy of its block counts as a change.
 - In an order of three or more tests, the one just before the victim is called the polluter, though
   all of them are needed.
