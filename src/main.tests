@@ -225,3 +225,23 @@ test "a route of nine indexes is shown whole, and one of ten by its ends" with s
     expect found.stdout.lines()[1].starts_with("  variable: g{route}, changed from 0 to 1")
   })
 }
+
+test "a suite with a lone carriage return is refused, but one with CR LF is read" with scenarios {
+  with_tool(() => {
+    write_file(
+      "old_mac",
+      "# Two tests\rglobal x\rtest a\r  store x, 1\rend\rtest b\r  load r0, x\r  expect r0 == 0\rend\r",
+    )
+
+    start = "global x\r\ntest a\r\n  store x, 1\r\nend\r\ntest b\r\n  load r0, x  # still fresh?"
+    write_file("stray", "{start}\r  expect r0 == 0\r\nend\r\n")
+    write_file("windows", "# Two tests\r\n{start}\r\n  expect r0 == 0\r\nend\r\n")
+    expect run_command("run windows")
+      == CommandResult { exit_code: 1, stdout: "a passes\nb fails at line 8: 1 == 0 is false\n" }
+
+    command = each("find", "run")
+    message = "a carriage return (CR) has to be followed by a line feed (LF)"
+    expect run_command("{command} old_mac") == refused("old_mac:1: {message}")
+    expect run_command("{command} stray") == refused("stray:6: {message}")
+  })
+}
