@@ -1,3 +1,5 @@
+import random
+import ./random_suites { random_suite }
 import ./suite { Condition }
 
 fn operations(text: Str) -> List<Operation> {
@@ -82,4 +84,28 @@ table BadInstruction | text: Str        | message: Str {
 test "a bad instruction is refused with its line" {
   bad = each(BadInstruction.all)
   expect refusal("test t\n{bad.text}\nend") == "2: {bad.message}"
+}
+
+test "however its lines end, a suite is read in full or is refused at its first lone CR" {
+  var rng = random.new(1)
+  for seed in 0..500 {
+    plain = random_suite(u64(seed))
+    var text = ""
+    for line in plain.lines() {
+      text.add(line + ["", " ", "#", " # é"][rng.below(4)] + ["\n", "\r\n"][rng.below(2)])
+    }
+
+    for _ in 0..rng.below(3) {
+      at = if rng.below(8) == 0 { text.size } else { rng.below(text.size) }
+      text.insert(text.first_bytes(at).size, "\r")
+    }
+
+    (before, after) = text.replace("\r\n", "\n").cut('\r')
+    if after is none {
+      expect assemble(text) == assemble(plain)
+    } else {
+      expect refusal(text)
+        == "{before.count("\n") + 1}: a carriage return (CR) has to be followed by a line feed (LF)"
+    }
+  }
 }
