@@ -51,4 +51,5 @@
 - `run` may be given the same test twice, but `find` never repeats a test in an order.
 - A setup that fails makes the suite a bad one, with exit code 2. It has the same step limit as a test.
 - A name has ASCII letters, digits and underscores, and doesn't start with a digit.
-- A line ends at LF or CR LF. A lone CR doesn't end a line, or a comment.
+- A line ends at LF or CR LF. Any other CR makes the suite a bad one, even in a comment or at the end
+  of the file. The message gives the line of the first, counted by LF.

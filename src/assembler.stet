@@ -52,6 +52,12 @@ fn read_outline(text: Str) -> Outline {
   var opened_at: Size? = none
   for index, line in text.lines() {
     var tokens = Tokens.new(index + 1, line)
+
+    // An editor may show this as a line break, but a comment would run on past it and hide code.
+    if line.has('\r') {
+      fail tokens.error("a carriage return (CR) has to be followed by a line feed (LF)")
+    }
+
     if tokens.is_finished() { continue }
     word = tokens.name()
     if opened_at is none {
