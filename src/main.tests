@@ -245,3 +245,120 @@ test "a suite with a lone carriage return is refused, but one with CR LF is read
     expect run_command("{command} stray") == refused("stray:6: {message}")
   })
 }
+
+test "a victim that sits between the tests that break it is tried last" with scenarios {
+  with_tool(() => {
+    found = find_in("""
+      global mode; global cache
+      test sets_mode; store mode, 1; end
+      test reads_cache; load r0, cache; expect r0 == 0; end
+      test warms_cache; load r0, mode; store cache, r0; end
+      """)
+    expect found == CommandResult {
+      exit_code: 1,
+      stdout: """
+        confirmed: warms_cache pollutes reads_cache
+          variable: cache, changed from 0 to 1 at line 12, read at line 7
+          order:    sets_mode warms_cache reads_cache
+                    -> reads_cache fails at line 8: 1 == 0 is false
+          control:  sets_mode reads_cache
+                    -> reads_cache passes
+
+        3 tests, 1 suggested order tried, 1 dependency confirmed
+
+        """,
+    }
+  })
+}
+
+test "a victim is also tried after all the others in reverse" with scenarios {
+  with_tool(() => {
+    found = find_in("""
+      global mode; global cache
+      test warms_cache; load r0, mode; store cache, r0; end
+      test reads_cache; load r0, cache; expect r0 == 0; end
+      test sets_mode; store mode, 1; end
+      """)
+    expect found == CommandResult {
+      exit_code: 1,
+      stdout: """
+        confirmed: warms_cache pollutes reads_cache
+          variable: cache, changed from 0 to 1 at line 5, read at line 8
+          order:    sets_mode warms_cache reads_cache
+                    -> reads_cache fails at line 9: 1 == 0 is false
+          control:  sets_mode reads_cache
+                    -> reads_cache passes
+
+        3 tests, 1 suggested order tried, 1 dependency confirmed
+
+        """,
+    }
+  })
+}
+
+test "trying a test last adds nothing to the count of suggested orders" with scenarios {
+  with_tool(() => {
+    found = find_in("""
+      global requests; global offline; global strict
+      func count_request; load r15, requests; add r15, r15, 1; store requests, r15; end
+      test goes_offline; call count_request; store offline, 1; end
+      test sends_mail; call count_request
+        load r0, offline; load r1, strict; and r0, r0, r1; expect r0 == 0
+      end
+      test pings; call count_request; end
+      test turns_strict; call count_request; store strict, 1; end
+      """)
+    expect found == CommandResult {
+      exit_code: 1,
+      stdout: """
+        confirmed: turns_strict pollutes sends_mail
+          variable: strict, changed from 0 to 1 at line 25, read at line 16
+          order:    goes_offline turns_strict sends_mail
+                    -> sends_mail fails at line 18: 1 == 0 is false
+          control:  goes_offline sends_mail
+                    -> sends_mail passes
+
+        4 tests, 6 suggested orders tried, 1 dependency confirmed
+
+        """,
+    }
+  })
+}
+
+test "a test that only passes last is a victim, with no alone or unconfirmed line" with scenarios {
+  with_tool(() => {
+    _ = find_in("""
+      global user; global session
+      test signs_up; store user, 42; end
+      test shows_profile; load r0, session; expect r0 == 42; end
+      test logs_in; load r0, user; store session, r0; end
+      """)
+    expect run_command("find --unconfirmed s") == CommandResult {
+      exit_code: 1,
+      stdout: """
+        confirmed: shows_profile needs logs_in
+          variable: session, changed from 0 to 42 at line 12, read at line 7
+          order:    signs_up logs_in shows_profile
+                    -> shows_profile passes
+          control:  signs_up shows_profile
+                    -> shows_profile fails at line 8: 0 == 42 is false
+
+        unconfirmed: logs_in reads user at line 11, left changed by signs_up
+        3 tests, 1 suggested order tried, 1 dependency confirmed
+
+        """,
+    }
+  })
+}
+
+test "a test isn't a victim if its result only changes once it has run itself" with scenarios {
+  with_tool(() => {
+    found = find_in("""
+      global draft; global sent
+      test writes_draft; load r0, sent; expect r0 == 0; store draft, 1; end
+      test sends_draft; load r0, draft; store sent, r0; end
+      """)
+    expect found
+      == CommandResult { stdout: "2 tests, 1 suggested order tried, 0 dependencies confirmed\n" }
+  })
+}
