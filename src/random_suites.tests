@@ -135,3 +135,30 @@ pub fn random_suite(seed: u64, max_tests: Int = 7) -> Text {
 
   text.replace(";", "\n")
 }
+
+// A suite whose tests pass values along a row of places and count their runs. It takes several
+// tests to change another's result, and one may undo or repeat what an earlier one did.
+pub fn relay_suite(seed: u64) -> Text {
+  var rng = random.new(seed), text = "limit 90; {shared_part}\n"
+  places: List<Text> = ["a", "tree 0", "alias 0", "list 0"]
+  for test in 0..3 + rng.below(6) {
+    text.add("test t{test}; ")
+    for phrase in 0..1 + rng.below(2) {
+      at = rng.below(places.size - 1)
+      ((to_here, here), (to_next, next)) = (route(places[at]), route(places[at + 1]))
+      text.add(match rng.below(12) {
+        0..=1 => "store a, {rng.below(3)}"
+        2..=4 => "{to_here}load r0, {here}; {to_next}store {next}, r0"
+        5..=6 => "{to_next}load r0, {next}; expect r0 {pick(edit rng, ["==", "==", "!="])} 0"
+        7 => "{to_here}load r0, {here}; if r0 != 0 goto l{phrase}; {to_next}store {next}, 0; l{phrase}:"
+        8 => "call prepend; call length; expect r4 != {6 + rng.below(2)}"
+        else => "load r0, b; add r0, r0, 1; store b, r0; expect r0 != {5 + rng.below(4)}"
+      })
+      text.add("; ")
+    }
+
+    text.add("end\n")
+  }
+
+  text.replace(";", "\n")
+}

@@ -2,7 +2,7 @@
 import random
 import ./assembler { assemble }
 import ./finder { find }
-import ./random_suites { random_suite }
+import ./random_suites { random_suite, relay_suite }
 import ./reference { Change, Reference, Role, words_of }
 
 // Runs a random order, in which tests may repeat, and returns its lines once they've been checked.
@@ -69,8 +69,24 @@ fn check_report(reference: Reference, text: Str) -> Report {
   Report { victim, order, variable, role, changes }
 }
 
-fn check_none_is_missed(reference: Reference, reports: [Report]) {
+// Returns the first run of all the others that changes the victim's result, unless it's passed
+// over.
+fn run_that_shows_last(reference: Reference, victim: Text) -> List<Text>? {
+  alone = reference.passes([victim])
+  if reference.passes([victim, victim]) != alone { return none }
+  for whole in [reference.tests, reference.tests.reversed()] {
+    if reference.passes(whole + [victim]) == alone { continue }
+    moved = whole.filter(test => test != victim) + [victim]
+    if reference.passes(moved) != alone { return moved }
+  }
+
+  none
+}
+
+// Returns how many of the victims only show when they're tried last.
+fn check_none_is_missed(reference: Reference, reports: [Report]) -> Int {
   tests = reference.tests
+  var found_last = 0
   expect reports.map(report => tests.find(report.victim) else -1).is_sorted()
   for at, victim in tests {
     alone = reference.passes([victim])
@@ -81,10 +97,19 @@ fn check_none_is_missed(reference: Reference, reports: [Report]) {
     // Each direction that changes the result accounts for at most one longer order.
     directions =
       [tests[..at + 1], tests[at..].reversed()].count(order => reference.passes(order) != alone)
-    expect orders.count(order => order.size > 2) <= directions
-    expect directions == 0 or not orders.is_empty()
+    if directions > 0 or orders.any(order => order.size == 2) {
+      expect orders.count(order => order.size > 2) <= directions and not orders.is_empty()
+    } else if run_that_shows_last(reference, victim) is some(run) {
+      expect orders.size == 1 and orders[0] == run.filter(test => orders[0].has(test))
+      found_last += 1
+    } else {
+      expect orders.is_empty()
+    }
+
     expect Set.of(orders.map(order => order[order.size - 2])).size == orders.size
   }
+
+  found_last
 }
 
 // Returns the lines that should come between the reports and the summary.
@@ -102,7 +127,7 @@ fn expected_remarks(reference: Reference, reports: [Report]) -> List<Text> {
   remarks
 }
 
-data Findings { reports: List<Report>, remarks: List<Text> }
+data Findings { reports: List<Report>, remarks: List<Text>, found_last: Int }
 
 // Searches a suite, and returns what's printed once it has been checked.
 fn check_find(text: Str) -> Findings {
@@ -112,7 +137,7 @@ fn check_find(text: Str) -> Findings {
   var paragraphs = output.split_text("\n\n").list()
   ending = paragraphs.pop() else panic("a split has at least one part")
   reports = paragraphs.map(paragraph => check_report(reference, paragraph))
-  check_none_is_missed(reference, reports)
+  found_last = check_none_is_missed(reference, reports)
 
   remarks = expected_remarks(reference, reports)
   summary = after_label(ending, remarks.map(remark => "{remark}\n").join(""))
@@ -120,7 +145,7 @@ fn check_find(text: Str) -> Findings {
   expect summary.ends_with(" {reports.size.with_noun("dependency", "dependencies")} confirmed\n")
   expect findings_text(machine, verdicts, false).lines()
     == output.lines().filter(line => not line.starts_with("unconfirmed: "))
-  Findings { reports, remarks }
+  Findings { reports, remarks, found_last }
 }
 
 test "every line that find prints is true of the reference, and no victim is missed" (seed: u64) {
@@ -133,6 +158,7 @@ test "findings agree on enough suites to meet every kind many times" {
   reports = all.flat_map(findings => findings.reports)
   expect reports.count(report => report.order.size > 2) >= 100
   expect reports.count(report => report.order.size > 3) >= 10
+  expect all.sum(findings => findings.found_last) >= 10
   expect reports.count(report => report.variable.contains("][")) >= 100
   expect reports.count(report => report.variable.contains("freed")) >= 100
   expect reports.count(report => report.variable.contains("pointer@")) >= 100
@@ -148,4 +174,10 @@ test "findings agree on enough suites to meet every kind many times" {
   for part in ["alone: ", "reads a at", "][", "reads the block at"] {
     expect remarks.count(remark => remark.contains(part)) >= 100
   }
+}
+
+test "findings agree on suites where many victims only show when they're tried last" {
+  set_time_limit(120s)
+  all = List.filled_by(1500, seed => check_find(relay_suite(u64(seed))))
+  expect all.sum(findings => findings.found_last) >= 200
 }
