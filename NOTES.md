@@ -1,9 +1,7 @@
 # Notes
 
 ## Open questions about the spec
-- **Should more orders of three or more tests be tried?** If a victim only fails after both `a` and
-  `b`, and the suite has it between them, nothing is confirmed and `find` exits with 0. Also running
-  each test after all the others would find that, at the cost of a run of the suite for each test.
+There are none.
 
 ## Rules that must always hold
 1. A dependency is called confirmed only when two actual runs give the victim different results.
@@ -11,7 +9,8 @@
 3. A test that restores a value before finishing isn't blamed for changing it.
 4. The variable that's named is one that the polluter left changed, and that the victim then read.
 5. No victim is missed whose result changes after one other test, or when the whole suite runs
-   forward or backward.
+   forward or backward. Nor is one whose result changes when it's moved to the end of the suite,
+   forward or backward, unless it's of the two kinds that README.md says are passed over.
 6. A printed order is short: without any one of its other tests, the problem goes away.
 7. No suite can crash or hang the finder. A test that misbehaves just fails. (A suite can still need
    more memory than the computer has, which ends the program with 102.)
@@ -33,6 +32,8 @@
   for each direction of the suite. It gets no longer order from a run in which it read a reported
   variable as its polluter left it, or whose tests shrink to just such a polluter. So one cause can
   hide another: search again after mending those that are reported.
+- A test that's tried last gets at most one report: from the suite's order if that changes its result,
+  or else from the reverse. A test whose result only changes if it has itself run earlier gets none.
 - Each report names one variable. It's a word that cures the victim's failure by itself, or else one
   that causes that very failure by itself, of the last 32 changed words that the failing run read.
   If there's neither, it's one that brings about a failure at the same line along with those read
@@ -47,7 +48,8 @@
 - `--unconfirmed` gives one line for a test that isn't a victim: the first leftover that it reads in
   the forward run, or else in the backward one.
 - The count of suggested orders leaves out the runs of each test alone, the two runs of the whole
-  suite, and the runs that confirm a dependency and find its variable.
+  suite, all that it takes to try a test last and shrink that order, and the runs that confirm a
+  dependency and find its variable.
 - `run` may be given the same test twice, but `find` never repeats a test in an order.
 - A setup that fails makes the suite a bad one, with exit code 2. It has the same step limit as a test.
 - A name has ASCII letters, digits and underscores, and doesn't start with a digit.

@@ -76,9 +76,15 @@ step, and so are `end` and each word allocated. The limit can be up to 1,000,000
    run settles all the suspects that leave the victim the same values. This finds every dependency
    between two tests, whatever their places in the suite.
 2. The suite runs forward and backward. If a test's result changes, the shadow table leads back to the
-   tests behind it, and that order is shrunk until each test in it is needed. A dependency that takes
-   three or more tests, and shows in neither direction, isn't found.
-3. Each suspicion is confirmed by two runs from a fresh machine.
+   tests behind it, and that order is shrunk until each test in it is needed.
+3. Each test that has no report yet is tried last: after all the others in the suite's order, and then
+   in reverse. If its result changes, that order is shrunk in the same way. Two kinds of test are
+   passed over. One changes its result when it runs twice in a row on a fresh machine. The other, for
+   one direction, has the same result as alone when it's run again after the whole suite.
+4. Each suspicion is confirmed by two runs from a fresh machine.
+
+So a dependency that takes three or more tests can still be missed, with exit code 0. That happens if
+it needs some other order, or a test between them undoes it, or its victim is passed over in step 3.
 
 On four cores, 100,000 small tests with 1,000 polluters take under a second, even if they all share a
 counter or a cache. These shapes are slower:

@@ -13,7 +13,7 @@ pub data Verdict {
   alone: Outcome,
   dependencies: List<Dependency>,  // This test is the victim of each.
   unconfirmed: LeftoverRead?,  // If it's nobody's victim, this is the first leftover that it read.
-  orders_tried: Int,  // This leaves out its run alone, and the runs that confirm a dependency.
+  orders_tried: Int,  // This leaves out running it alone or last, and confirming a dependency.
 }
 
 // Returns a verdict for each test, in the suite's order.
@@ -36,7 +36,11 @@ pub fn find(machine: Machine) -> List<Verdict> {
   tests = machine.all_tests()
   by_pairs = parallel.map(tests, victim => try_pairs(machine, survey, victim))
   sweeps = [run_sweep(machine, tests, by_pairs), run_sweep(machine, tests.reversed(), by_pairs)]
-  parallel.map(tests, victim => follow_sweeps(machine, sweeps, victim, by_pairs[victim]))
+  var verdicts =
+    parallel.map(tests, victim => follow_sweeps(machine, sweeps, victim, by_pairs[victim]))
+
+  for sweep in sweeps { try_each_last(machine, survey, sweep, edit verdicts) }
+  verdicts
 }
 
 spec fn is_true_of(machine: Machine, victim: TestId, verdict: Verdict) -> Bool {
@@ -46,12 +50,14 @@ spec fn is_true_of(machine: Machine, victim: TestId, verdict: Verdict) -> Bool {
 }
 
 spec fn all_hold(machine: Machine, victim: TestId, dependencies: [Dependency]) -> Bool {
-  every dependency in dependencies {
-    dependency.victim == victim
-      and is_confirmed(machine, dependency)
-      and has_true_leak(machine, dependency)
-      and needs_each_test(machine, dependency)
-  }
+  every dependency in dependencies { holds(machine, victim, dependency) }
+}
+
+spec fn holds(machine: Machine, victim: TestId, dependency: Dependency) -> Bool {
+  dependency.victim == victim
+    and is_confirmed(machine, dependency)
+    and has_true_leak(machine, dependency)
+    and needs_each_test(machine, dependency)
 }
 
 // Whether the victim has the result that it has alone, once any one of the other tests is left out.
@@ -114,21 +120,65 @@ fn follow_sweeps(machine: Machine, sweeps: [Sweep], victim: TestId, by_pairs: Ve
       if machine.passes(machine.after(others), victim) != passes_alone { suspects = others }
     }
 
-    var earlier = shrink(suspects, edit orders_tried, order => {
-      machine.passes(machine.after(order), victim) != passes_alone
-    })
-
-    spec needed = earlier
-    prove every at in 0..needed.size {
-      machine.passes_after(needed.without(at), victim) == passes_alone
-    }
-
-    polluter = earlier.pop() else panic("the victim's result differs from its result alone")
-    if known.has(polluter) { continue }
-    dependencies.push(confirm(machine, earlier, polluter, victim) else panic("each test is needed"))
+    dependency = shrink_and_confirm(machine, suspects, victim, passes_alone, edit orders_tried)
+    if not known.has(dependency.polluter) { dependencies.push(dependency) }
   }
 
   leftovers = sweeps.filter_map(sweep => sweep.steps[victim].first_leftover)
   unconfirmed: LeftoverRead? = if dependencies.is_empty() { leftovers.first() } else { none }
   Verdict { alone: by_pairs.alone, dependencies, unconfirmed, orders_tried }
+}
+
+// Gives each test that has no report one, if its result changes after all the sweep's other tests.
+fn try_each_last(machine: Machine, survey: Survey, sweep: Sweep, edit verdicts: [Verdict]) {
+  candidates = parallel.filter(sweep.steps.keys(), test => {
+    verdicts[test].dependencies.is_empty() and is_worth_trying_last(machine, survey, sweep, test)
+  })
+
+  found = parallel.map(candidates, victim => {
+    others = sweep.steps.keys().filter(test => test != victim)
+    moved = Sweep.new(machine, others + [victim], (_, _, _) => false)
+    passes_alone = survey.passes_alone(victim)
+    if moved.steps[victim].passed == passes_alone { return none }
+    var uncounted = 0
+    some(shrink_and_confirm(machine, moved.history(victim), victim, passes_alone, edit uncounted))
+  })
+
+  for dependency in take found {
+    if dependency is not some(confirmed) { continue }
+    edit verdict = verdicts[confirmed.victim]
+    verdict.dependencies.push(confirmed)
+    verdict.unconfirmed = none
+  }
+}
+
+// A test is passed over if it changes its own result, or keeps it when run again after the sweep.
+fn is_worth_trying_last(machine: Machine, survey: Survey, sweep: Sweep, test: TestId) -> Bool {
+  passes_alone = survey.passes_alone(test)
+  machine.passes(sweep.end, test) != passes_alone
+    and machine.passes(survey.solos[test].shadow, test) == passes_alone
+}
+
+// The suspects have to change the victim's result when they all run before it.
+fn shrink_and_confirm(
+  machine: Machine,
+  take suspects: List<TestId>,
+  victim: TestId,
+  passes_alone: Bool,
+  edit tried: Int,
+) -> Dependency {
+  proved require passes_alone == machine.passes_after([], victim)
+  claim holds(machine, victim, result)
+
+  var earlier = shrink(suspects, edit tried, order => {
+    machine.passes(machine.after(order), victim) != passes_alone
+  })
+
+  spec needed = earlier
+  prove every at in 0..needed.size {
+    machine.passes_after(needed.without(at), victim) == passes_alone
+  }
+
+  polluter = earlier.pop() else panic("the victim's result differs from its result alone")
+  confirm(machine, earlier, polluter, victim) else panic("each test is needed")
 }

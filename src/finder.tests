@@ -38,7 +38,7 @@ test "a pool that runs out takes just as many tests as it has places" {
   var text =
     "global free = 3; func lease; load r0, free; expect r0 > 0; sub r0, r0, 1; store free, r0; end"
   for name in ["a", "b", "c", "d"] { text.add("; test {name}; call lease; end") }
-  expect orders(text) == ["d c b a", "a b c d"]
+  expect orders(text) == ["d c b a", "a c d b", "a b d c", "a b c d"]
 }
 
 test "a test that puts back only half of what another changed is part of the order" {

@@ -154,6 +154,7 @@ pub fn relay_suite(seed: u64) -> Text {
         8 => "call prepend; call length; expect r4 != {6 + rng.below(2)}"
         else => "load r0, b; add r0, r0, 1; store b, r0; expect r0 != {5 + rng.below(4)}"
       })
+
       text.add("; ")
     }
 

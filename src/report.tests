@@ -178,6 +178,6 @@ test "findings agree on enough suites to meet every kind many times" {
 
 test "findings agree on suites where many victims only show when they're tried last" {
   set_time_limit(120s)
-  all = List.filled_by(1500, seed => check_find(relay_suite(u64(seed))))
+  all = List.filled_by(3000, seed => check_find(relay_suite(u64(seed))))
   expect all.sum(findings => findings.found_last) >= 200
 }

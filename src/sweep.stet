@@ -17,7 +17,8 @@ pub data Step {
   first_leftover: LeftoverRead?,
 }
 
-pub type Sweep { pub readonly steps: Map<TestId, Step> }
+// The steps are in the order in which they ran, and `end` is what they left behind.
+pub type Sweep { pub readonly steps: Map<TestId, Step>, pub readonly end: Shadow }
 
 // `is_explained` says whether a test's run meets a dependency that's already known.
 pub fn Sweep.new(
@@ -59,7 +60,7 @@ pub fn Sweep.new(
     shadow.record(machine.image, test, run.trace)
   }
 
-  Sweep { steps }
+  Sweep { steps, end: shadow }
 }
 
 fn first_leftover(machine: Machine, shadow: Shadow, trace: Trace) -> LeftoverRead? {
