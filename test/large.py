@@ -7,6 +7,8 @@ import subprocess
 
 TRIAL = re.compile(r"^  (?:order|control): +(.*)\n +-> (.*)$", re.MULTILINE)
 COUNTER = "global count;func bump;load r0, count;add r0, r0, 1;store count, r0;end;"
+HABIT_WORDS = COUNTER + "global cache;global mode;global saved;global scratch;global last_result;"
+ONE_PAIR = "global g;test a;store g, 1;end;test b;load r0, g;expect r0 == 0;end;"
 
 
 def pollution(*arguments):
@@ -75,7 +77,7 @@ def one_word_of_many_is_named():
 
 
 def a_shared_counter_is_cheap():
-    search_quickly(COUNTER + "global g;test a;store g, 1;end;test b;load r0, g;expect r0 == 0;end;"
+    search_quickly(COUNTER + ONE_PAIR
         + "".join(f"test t{n};call bump;end;" for n in range(30_000)), confirmed=1)
 
 
@@ -85,8 +87,7 @@ def many_victims_of_a_chain_are_cheap():
         confirmed=100_000)
 
 
-def a_mix_of_harmless_habits_is_cheap():
-    """Each test has some of the habits, and one in a hundred also pollutes its neighbor."""
+def random_habits(rng, n):
     habits = [
         "call bump",
         "load r0, cache;if r0 != 0 goto hit;alloc r0, 1;store r0[0], 5;store cache, r0;hit:;"
@@ -96,14 +97,38 @@ def a_mix_of_harmless_habits_is_cheap():
         "store scratch, {n};load r0, scratch",
         "alloc r0, 1;store r0[0], {n};store last_result, r0",
     ]
-    rng = random.Random(1)
-    suite = [COUNTER, "global cache;global mode;global saved;global scratch;global last_result"]
-    for n in range(50_000):
-        suite.append(f"global g{n};test t{n}")
-        suite += [habit.format(n=n, mode=n % 3) for habit in habits if rng.random() < 0.5]
-        suite.append(f"load r0, g{n};expect r0 == 0;store g{n + (n % 100 == 0)}, 1;end")
+    return ";".join(habit.format(n=n, mode=n % 3) for habit in habits if rng.random() < 0.5)
 
-    search_quickly(";".join(suite), confirmed=500)
+
+def a_mix_of_harmless_habits_is_cheap():
+    """Each test has some of the habits, and one in a hundred also pollutes its neighbor."""
+    rng = random.Random(1)
+    search_quickly(HABIT_WORDS + "".join(
+        f"global g{n};test t{n};{random_habits(rng, n)};"
+        f"load r0, g{n};expect r0 == 0;store g{n + (n % 100 == 0)}, 1;end;"
+        for n in range(50_000)), confirmed=500)
+
+
+def many_victims_inside_a_chain_are_cheap():
+    search_quickly("global a;global b;test a;store a, 1;end;"
+        + "".join(f"test t{n};load r0, b;expect r0 == 0;end;" for n in range(50_000))
+        + "test b;load r0, a;store b, r0;end", confirmed=50_000)
+
+
+def a_counter_with_just_enough_room_is_cheap():
+    """Each test fails if it's run again after the suite, so each has to be tried last."""
+    search_quickly(COUNTER + ONE_PAIR + "".join(
+        f"test t{n};call bump;expect r0 <= 30000;end;" for n in range(30_000)), confirmed=1)
+
+
+def many_tests_that_would_break_themselves_are_cheap():
+    """Each writer has to be tried last, and both kinds of test have some of the habits."""
+    rng = random.Random(1)
+    search_quickly(HABIT_WORDS + ONE_PAIR + "".join(
+        f"global draft{n};global sent{n};"
+        f"test writes{n};{random_habits(rng, n)};load r0, sent{n};expect r0 == 0;store draft{n}, 1;end;"
+        f"test sends{n};{random_habits(rng, n)};load r0, draft{n};store sent{n}, r0;end;"
+        for n in range(15_000)), confirmed=1)
 
 
 many_tests_need_few_orders()
@@ -113,3 +138,6 @@ one_word_of_many_is_named()
 many_victims_of_a_chain_are_cheap()
 a_shared_counter_is_cheap()
 a_mix_of_harmless_habits_is_cheap()
+many_victims_inside_a_chain_are_cheap()
+a_counter_with_just_enough_room_is_cheap()
+many_tests_that_would_break_themselves_are_cheap()
