@@ -1,6 +1,6 @@
 // A suite whose setup has run. A Machine never changes: all that tests leave behind is in a Shadow.
 import ./processor { Fault, Outcome, execute }
-import ./shadow { Address, Shadow, Trace, Word, zero }
+import ./shadow { Address, Memory, Shadow, Trace, Word, zero }
 import ./suite { Suite, TestId }
 import ./workspace { Workspace }
 
@@ -20,10 +20,10 @@ pub fn Machine.boot(take suite: Suite) -> Machine fails SetupFailed {
   Machine { suite, image }
 }
 
-fn run_at(suite: Suite, image: [Word], shadow: Shadow, entry: Size) -> Run {
-  claim result.trace.starts_from(image, shadow)
+fn run_at(suite: Suite, image: [Word], start: any Memory, entry: Size) -> Run {
+  claim result.trace.starts_from(image, start)
 
-  var memory = Workspace.new(image, shadow)
+  var memory = Workspace.new(image, start)
   outcome = execute(suite, entry, edit memory)
   Run { outcome, trace: memory.finish() }
 }
@@ -48,10 +48,10 @@ pub fn Machine.fresh(self) -> Shadow {
 }
 
 // Runs a test, but doesn't keep what it leaves behind.
-pub fn Machine.probe(self, shadow: Shadow, test: TestId) -> Run {
-  claim result.trace.starts_from(@image, shadow)
+pub fn Machine.probe(self, start: any Memory, test: TestId) -> Run {
+  claim result.trace.starts_from(@image, start)
 
-  run_at(@suite, @image, shadow, @suite.tests[test].entry)
+  run_at(@suite, @image, start, @suite.tests[test].entry)
 }
 
 // The memory that an order leaves on a fresh machine.

@@ -1,6 +1,6 @@
 // Runs one test's instructions. Its registers and stacks start empty, so memory is all that one
 // test can pass to another.
-import ./shadow { Address, Word, zero }
+import ./shadow { Address, Memory, Word, zero }
 import ./suite { Condition, Operand, Operator, Place, Register, Relation, Suite, register_count }
 import ./workspace { BadAccess, Location, Workspace }
 
@@ -25,7 +25,7 @@ type Processor {
   returns: List<Size> = [],
 }
 
-pub fn execute(suite: Suite, entry: Size, edit memory: Workspace) -> Outcome {
+pub fn execute(suite: Suite, entry: Size, edit memory: Workspace<any Memory>) -> Outcome {
   claim terminates  // No test can loop or recurse forever.
 
   var processor = Processor { position: entry, steps_left: suite.step_limit }
@@ -39,7 +39,7 @@ pub fn execute(suite: Suite, entry: Size, edit memory: Workspace) -> Outcome {
   :passed
 }
 
-inline fn Processor.run(edit self, suite: Suite, edit memory: Workspace) {
+inline fn Processor.run(edit self, suite: Suite, edit memory: Workspace<any Memory>) {
   loop {
     decreases @steps_left
 
@@ -101,7 +101,7 @@ inline fn Processor.pointer(self, register: Register) -> Address {
   }
 }
 
-inline fn Processor.locate(self, place: Place, edit memory: Workspace) -> Location {
+inline fn Processor.locate(self, place: Place, edit memory: Workspace<any Memory>) -> Location {
   match place {
     :global(index) => Location.global(index)
     :element(register, index) => memory.element(@pointer(register), @number(index), @line)

@@ -51,15 +51,25 @@ pub fn fresh_value(image: [Word], address: Address) -> Word {
   if address < image.size { image[address] } else { zero }
 }
 
-pub fn Shadow.value(self, image: [Word], address: Address) -> Word {
-  leftover = @leftovers.get(address) else return fresh_value(image, address)
-  leftover.value
+// What a test finds when it starts.
+pub trait Memory {
+  value(self, image: [Word], address: Address) -> Word uses nothing
+  next_block(self) -> Address uses nothing  // The test's own blocks go from here on.
+}
+
+pub Shadow is Memory {
+  fn value(self, image: [Word], address: Address) -> Word {
+    leftover = @leftovers.get(address) else return fresh_value(image, address)
+    leftover.value
+  }
+
+  fn next_block(self) -> Address { @heap_end }
 }
 
 // Whether each older word in the trace starts with the value that it has in this memory.
-pub spec fn Trace.starts_from(self, image: [Word], shadow: Shadow) -> Bool {
-  shadow.heap_end == @heap_start <= @heap_end and every address, touch in @touches {
-    if address < @heap_start { touch.before == shadow.value(image, address) }
+pub spec fn Trace.starts_from(self, image: [Word], start: any Memory) -> Bool {
+  start.next_block() == @heap_start <= @heap_end and every address, touch in @touches {
+    if address < @heap_start { touch.before == start.value(image, address) }
   }
 }
 

@@ -1,26 +1,29 @@
 // The memory that a running test sees. Its reads and writes of older words go through a table of
 // touches, and its own blocks are kept in a plain list, so nothing else changes until its trace is
 // recorded.
-import ./shadow { Address, Shadow, Touch, Trace, Word, zero }
+import ./shadow { Address, Memory, Touch, Trace, Word, zero }
 
 pub type BadAccess = freed | out_of_bounds(index: Int, size: Int)
 
-pub type Workspace {
+pub type Workspace<M: Memory> {
   image: [Word],
-  shadow: read Shadow,
+  start: read M,
   touches: Map<Address, Touch> = Map(),
-  new_words: List<Word> = [],  // These have the addresses from the shadow's `heap_end` on.
+  new_words: List<Word> = [],  // These have the addresses from `start.next_block()` on.
 }
   // Each touch is of an older word, and starts from the value that the earlier tests left there.
   claim every address, touch in @touches {
-    address < @shadow.heap_end and touch.before == @shadow.value(@image, address)
+    address < @start.next_block() and touch.before == @start.value(@image, address)
   }
 
 // The claims below treat a workspace as one flat array of words, of which this is an item.
 pub spec fn Workspace.word(self, address: Int) -> Word {
   if address < 0 { return zero }
-  if address >= @shadow.heap_end { return @new_words.get(address - @shadow.heap_end) else zero }
-  @touches.get(address)?.after else @shadow.value(@image, address)
+  if address >= @start.next_block() {
+    return @new_words.get(address - @start.next_block()) else zero
+  }
+
+  @touches.get(address)?.after else @start.value(@image, address)
 }
 
 spec fn Workspace.read_at(self, address: Address) -> Size? { @touches.get(address)?.read_at }
@@ -33,12 +36,12 @@ pub fn Location.global(index: Size) -> Location { Location { block: none, addres
 
 fn header_of(block: Address) -> Location { Location { block, address: block } }
 
-pub fn Workspace.new(image: [Word], shadow: Shadow) -> Workspace {
+pub fn Workspace.new<M: Memory>(image: [Word], start: M) -> Workspace<M> {
   claim every address: Address {
-    if address < shadow.heap_end { result.word(address) == shadow.value(image, address) }
+    if address < start.next_block() { result.word(address) == start.value(image, address) }
   }
 
-  Workspace { image, shadow }
+  Workspace { image, start }
 }
 
 pub inline fn Workspace.load(edit self, location: Location, line: Size) -> Word {
@@ -48,7 +51,7 @@ pub inline fn Workspace.load(edit self, location: Location, line: Size) -> Word 
   // A read is noted if it's the test's first use of an older word.
   claim every address: Address {
     if address == location.address
-        and address < @shadow.heap_end
+        and address < @start.next_block()
         and not (old @touches).has(address) {
       @read_at(address) == line
     } else {
@@ -58,9 +61,12 @@ pub inline fn Workspace.load(edit self, location: Location, line: Size) -> Word 
 
   claim every address: Address { @written_at(address) == (old self).written_at(address) }
 
-  if location.address >= @shadow.heap_end { return @new_words[location.address - @shadow.heap_end] }
+  if location.address >= @start.next_block() {
+    return @new_words[location.address - @start.next_block()]
+  }
+
   @touches.get_or_insert_by(location.address, () => {
-    before = @shadow.value(@image, location.address)
+    before = @start.value(@image, location.address)
     Touch { block: location.block, before, after: before, read_at: line }
   }).after
 }
@@ -72,7 +78,7 @@ pub inline fn Workspace.store(edit self, location: Location, value: Word, line: 
 
   // Each write to an older word is noted, and is never taken for a read.
   claim every address: Address {
-    if address == location.address and address < @shadow.heap_end {
+    if address == location.address and address < @start.next_block() {
       @written_at(address) == line
     } else {
       @written_at(address) == (old self).written_at(address)
@@ -81,13 +87,13 @@ pub inline fn Workspace.store(edit self, location: Location, value: Word, line: 
 
   claim every address: Address { @read_at(address) == (old self).read_at(address) }
 
-  if location.address >= @shadow.heap_end {
-    @new_words[location.address - @shadow.heap_end] = value
+  if location.address >= @start.next_block() {
+    @new_words[location.address - @start.next_block()] = value
     return
   }
 
   edit touch = @touches.get_or_insert_by(location.address, () => {
-    before = @shadow.value(@image, location.address)
+    before = @start.value(@image, location.address)
     Touch { block: location.block, before, after: before }
   })
 
@@ -99,13 +105,13 @@ pub fn Workspace.alloc(edit self, size: Size) -> Address {
   require size > 0
 
   // The block comes after every other, and is all zeros but for its header.
-  claim result == @shadow.heap_end + old @new_words.size
+  claim result == @start.next_block() + old @new_words.size
   claim @new_words.size == old @new_words.size + 1 + size
   claim every address: Address {
     @word(address) == if address == result { :number(size) } else { (old self).word(address) }
   }
 
-  block = @shadow.heap_end + @new_words.size
+  block = @start.next_block() + @new_words.size
   @new_words.push(:number(size))
   @new_words.grow_by(size, zero)
   block
@@ -149,10 +155,10 @@ spec fn Workspace.loses_no_block(
   current: Address?,
 ) -> Bool {
   every address, touch in touches {
-    (if touch.after is :pointer(block) and block >= @shadow.heap_end {
+    (if touch.after is :pointer(block) and block >= @start.next_block() {
       block == current or pending.has(block) or @has_block_in(touches, block)
     })
-      and (if address >= @shadow.heap_end and touch.block == address {
+      and (if address >= @start.next_block() and touch.block == address {
         address == current or @has_block_in(touches, address)
       })
   }
@@ -162,7 +168,7 @@ spec fn Workspace.loses_no_block(
 // words that can are those that the test wrote. So the search starts there, and not at every
 // global.
 pub fn Workspace.finish(take self) -> Trace {
-  claim result.starts_from(@image, @shadow)
+  claim result.starts_from(@image, @start)
 
   // Nothing that the test did to an older word is lost.
   claim every address: Address {
@@ -178,7 +184,7 @@ pub fn Workspace.finish(take self) -> Trace {
     }
   }
 
-  heap_start = @shadow.heap_end
+  heap_start = @start.next_block()
   var touches = take @touches, pending = List<Address>()
   for _, touch in touches {
     invariant every address, done in touches {

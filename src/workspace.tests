@@ -1,9 +1,14 @@
+import ./shadow { Shadow }
 import ./suite { TestId }
 
 // There are two globals. The second points to a block of two words.
 const image: [Word; 5] = [:number(7), :pointer(2), :number(2), :number(10), :number(20)]
 
-fn run<E>(edit shadow: Shadow, test: TestId, body: fn(edit Workspace) fails E) -> ignorable Trace {
+fn run<E>(
+  edit shadow: Shadow,
+  test: TestId,
+  body: fn(edit Workspace<Shadow>) fails E,
+) -> ignorable Trace {
   var memory = Workspace.new(image, shadow)
   body(edit memory)
   trace = memory.finish()
