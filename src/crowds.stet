@@ -49,6 +49,9 @@ pub fn Crowds.new(solos: [Solo], image_size: Size) -> Crowds {
   Crowds { crowds, changers }
 }
 
+// Returns every test, one crowd after another.
+pub fn Crowds.all_tests(self) -> List<TestId> { @crowds.flat_map(crowd => crowd.tests) }
+
 // Returns the crowds in which some test changes a word that the trace read.
 pub fn Crowds.suspects(self, trace: Trace) -> List<Suspect> {
   var found = Set<Size>()

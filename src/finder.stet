@@ -7,6 +7,10 @@ import ./processor { Outcome }
 import ./shrink { shrink }
 import ./suite { TestId }
 import ./sweep { LeftoverRead, Sweep }
+import ./timeline { Timeline }
+
+// Histories are shrunk on all cores, but in batches, since each can be as long as the suite.
+const max_histories_held = 64
 
 // What was learned about one test.
 pub data Verdict {
@@ -131,24 +135,30 @@ fn follow_sweeps(machine: Machine, sweeps: [Sweep], victim: TestId, by_pairs: Ve
 
 // Gives each test that has no report one, if its result changes after all the sweep's other tests.
 fn try_each_last(machine: Machine, survey: Survey, sweep: Sweep, edit verdicts: [Verdict]) {
-  candidates = parallel.filter(sweep.steps.keys(), test => {
+  // The timeline's gap moves most cheaply between tests that make the same common changes.
+  candidates = parallel.filter(survey.tests_by_crowd(), test => {
     verdicts[test].dependencies.is_empty() and is_worth_trying_last(machine, survey, sweep, test)
   })
 
-  found = parallel.map(candidates, victim => {
-    others = sweep.steps.keys().filter(test => test != victim)
-    moved = Sweep.new(machine, others + [victim], (_, _, _) => false)
-    passes_alone = survey.passes_alone(victim)
-    if moved.steps[victim].passed == passes_alone { return none }
-    var uncounted = 0
-    some(shrink_and_confirm(machine, moved.history(victim), victim, passes_alone, edit uncounted))
-  })
+  if candidates.is_empty() { return }
+  order = sweep.steps.keys()
+  var timeline = Timeline.new(machine, order)
+  for batch in candidates.chunks(max_histories_held) {
+    histories = batch.filter_map(victim => {
+      timeline.move_gap(sweep.steps[victim].position)
+      some((victim, try timeline.history_if_changed(survey.passes_alone(victim))))
+    })
 
-  for dependency in take found {
-    if dependency is not some(confirmed) { continue }
-    edit verdict = verdicts[confirmed.victim]
-    verdict.dependencies.push(confirmed)
-    verdict.unconfirmed = none
+    dependencies = parallel.map(histories, ((victim, history)) => {
+      var uncounted = 0
+      shrink_and_confirm(machine, history, victim, survey.passes_alone(victim), edit uncounted)
+    })
+
+    for dependency in take dependencies {
+      edit verdict = verdicts[dependency.victim]
+      verdict.dependencies.push(dependency)
+      verdict.unconfirmed = none
+    }
   }
 }
 

@@ -35,6 +35,8 @@ pub fn Survey.new(machine: Machine) -> Survey {
 
 pub fn Survey.passes_alone(self, test: TestId) -> Bool { @solos[test].outcome is :passed }
 
+pub fn Survey.tests_by_crowd(self) -> List<TestId> { @crowds.all_tests() }
+
 // Returns the polluters in the suite's order, and counts each order that it tries.
 pub fn Survey.polluters_of(
   self,

@@ -14,13 +14,14 @@ type Position = Size
 // A value for each word and position. A word's entries lie together, in the order of the run.
 type Ledger = SortedMap<(Address, Position), Word>
 
-type Access { address: Address, is_read: Bool }
+// What a test did to one word.
+data Access { address: Address, before: Word, after: Word, is_read: Bool }
 
 pub type Timeline {
   machine: read Machine,
   order: [TestId],
   gap: Position,                      // This starts just past the end.
-  accesses: List<List<Access>>,       // The words that were touched at each position.
+  accesses: List<List<Access>> = [],  // The words that were touched at each position.
   found: Ledger = SortedMap.new(),    // What each of those held before the test.
   changes: Ledger = SortedMap.new(),  // What the test left in it, if that was something else.
 }
@@ -51,9 +52,13 @@ fn Timeline.snapshot(self, position: Position) -> Snapshot {
 }
 
 pub fn Timeline.new(machine: Machine, order: [TestId]) -> Timeline {
-  accesses = List.filled(order.size, List<Access>())
-  var timeline = Timeline { machine, order, gap: order.size, accesses }
-  for position in 0..order.size { timeline.record(position) }
+  var timeline = Timeline { machine, order, gap: order.size }
+  for position in 0..order.size {
+    accesses = timeline.accesses_at(position)
+    for access in accesses { timeline.enter(position, access) }
+    timeline.accesses.push(accesses)
+  }
+
   timeline
 }
 
@@ -61,35 +66,41 @@ pub fn Timeline.new(machine: Machine, order: [TestId]) -> Timeline {
 pub fn Timeline.move_gap(edit self, gap: Position) {
   var stale = SortedSet.of([replace(edit @gap, gap), gap])
   while stale.pop_first() is some(position) and position < @order.size {
-    erased = @erase(position)
-    if position != gap { @record(position) }
-    for access in erased + @accesses[position] {
+    current = @accesses_at(position)
+    previous = replace(edit @accesses[position], current)
+    (removed, added) = (lacking(previous, current), lacking(current, previous))
+    for access in removed { @erase(position, access) }
+    for access in added { @enter(position, access) }
+    for access in removed + added {
       if @stale_after(position, access.address) is some(next) { _ = stale.add(next) }
     }
   }
 }
 
-fn Timeline.record(edit self, position: Position) {
-  trace = @machine.probe(@snapshot(position), @order[position]).trace
-  for address, touch in trace.touches {
-    _ = @found.put((address, position), touch.before)
-    if touch.after != touch.before { _ = @changes.put((address, position), touch.after) }
-  }
+fn lacking(these: [Access], others: [Access]) -> List<Access> {
+  known = Set.of(others)
+  these.filter(access => not known.has(access))
+}
 
-  @accesses[position] = accesses_in(trace)
+fn Timeline.accesses_at(self, position: Position) -> List<Access> {
+  if position == @gap { return [] }
+  accesses_in(@machine.probe(@snapshot(position), @order[position]).trace)
 }
 
 fn accesses_in(trace: Trace) -> List<Access> {
-  trace.touches.map((address, touch) => Access { address, is_read: touch.read_at is not none })
+  trace.touches.map((address, touch) => {
+    Access { address, before: touch.before, after: touch.after, is_read: touch.read_at is not none }
+  })
 }
 
-fn Timeline.erase(edit self, position: Position) -> List<Access> {
-  for access in @accesses[position] {
-    _ = @found.remove((access.address, position))
-    _ = @changes.remove((access.address, position))
-  }
+fn Timeline.enter(edit self, position: Position, access: Access) {
+  _ = @found.put((access.address, position), access.before)
+  if access.after != access.before { _ = @changes.put((access.address, position), access.after) }
+}
 
-  replace(edit @accesses[position], [])
+fn Timeline.erase(edit self, position: Position, access: Access) {
+  _ = @found.remove((access.address, position))
+  _ = @changes.remove((access.address, position))
 }
 
 // Returns the next position to touch the word, if it would now find another value there. Any later
