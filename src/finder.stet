@@ -6,8 +6,12 @@ import ./pairs { Survey }
 import ./processor { Outcome }
 import ./shrink { shrink }
 import ./suite { TestId }
-import ./sweep { LeftoverRead, Sweep }
+import ./sweep { LeftoverRead, Sweep, history_if_changed }
 import ./timeline { Timeline }
+
+// A timeline takes as long as dozens of whole runs, and keeps each word that each test touches. So
+// up to this many tests are tried last without one. The reports are the same either way.
+const max_whole_runs = 32
 
 // Histories are shrunk on all cores, but in batches, since each can be as long as the suite.
 const max_histories_held = 64
@@ -140,25 +144,45 @@ fn try_each_last(machine: Machine, survey: Survey, sweep: Sweep, edit verdicts: 
     verdicts[test].dependencies.is_empty() and is_worth_trying_last(machine, survey, sweep, test)
   })
 
-  if candidates.is_empty() { return }
   order = sweep.steps.keys()
+  if candidates.size <= max_whole_runs {
+    histories = parallel.map(candidates, victim => {
+      history_if_changed(machine, order, sweep.steps[victim].position, survey.passes_alone(victim))
+    })
+
+    add_reports(machine, survey, candidates, histories, edit verdicts)
+    return
+  }
+
   var timeline = Timeline.new(machine, order)
   for batch in candidates.chunks(max_histories_held) {
-    histories = batch.filter_map(victim => {
+    histories = batch.map(victim => {
       timeline.move_gap(sweep.steps[victim].position)
-      some((victim, try timeline.history_if_changed(survey.passes_alone(victim))))
+      timeline.history_if_changed(survey.passes_alone(victim))
     })
 
-    dependencies = parallel.map(histories, ((victim, history)) => {
-      var uncounted = 0
-      shrink_and_confirm(machine, history, victim, survey.passes_alone(victim), edit uncounted)
-    })
+    add_reports(machine, survey, batch, histories, edit verdicts)
+  }
+}
 
-    for dependency in take dependencies {
-      edit verdict = verdicts[dependency.victim]
-      verdict.dependencies.push(dependency)
-      verdict.unconfirmed = none
-    }
+// Reports each of the tests that has a history, which is one that changes its result.
+fn add_reports(
+  machine: Machine,
+  survey: Survey,
+  tests: [TestId],
+  histories: [List<TestId>?],
+  edit verdicts: [Verdict],
+) {
+  found = parallel.filled_by(tests.size, at => {
+    (victim, history) = (tests[at], try histories[at])
+    var uncounted = 0
+    some(shrink_and_confirm(machine, history, victim, survey.passes_alone(victim), edit uncounted))
+  })
+
+  for at, victim in tests {
+    dependency = found[at] else continue
+    verdicts[victim].dependencies.push(dependency)
+    verdicts[victim].unconfirmed = none
   }
 }
 

@@ -90,3 +90,16 @@ pub fn Sweep.history(self, victim: TestId) -> List<TestId> {
   history.sort_by_int(test => @steps[test].position)
   history
 }
+
+// Runs the order with the test at this position moved to its end. If that test's result isn't
+// `passes_alone`, returns its history.
+pub fn history_if_changed(
+  machine: Machine,
+  order: [TestId],
+  position: Size,
+  passes_alone: Bool,
+) -> List<TestId>? {
+  test = order[position]
+  sweep = Sweep.new(machine, order[..position] + order[position + 1..] + [test], (_, _, _) => false)
+  if sweep.steps[test].passed == passes_alone { none } else { sweep.history(test) }
+}
