@@ -6,7 +6,7 @@ import ./pairs { Survey }
 import ./processor { Outcome }
 import ./shrink { shrink }
 import ./suite { TestId }
-import ./sweep { LeftoverRead, Sweep, history_if_changed }
+import ./sweep { LeftoverRead, Sweep }
 import ./timeline { Timeline }
 
 // A timeline takes as long as dozens of whole runs, and keeps each word that each test touches. So
@@ -47,7 +47,8 @@ pub fn find(machine: Machine) -> List<Verdict> {
   var verdicts =
     parallel.map(tests, victim => follow_sweeps(machine, sweeps, victim, by_pairs[victim]))
 
-  for sweep in sweeps { try_each_last(machine, survey, sweep, edit verdicts) }
+  try_each_last(machine, survey, sweeps[0], edit verdicts)
+  try_each_last(machine, survey, sweeps[1], edit verdicts)
   verdicts
 }
 
@@ -57,11 +58,21 @@ spec fn is_true_of(machine: Machine, victim: TestId, verdict: Verdict) -> Bool {
     and all_hold(machine, victim, verdict.dependencies)
 }
 
+// Whether the later verdicts are true, and no victim has lost its reports.
+spec fn adds_true_reports(machine: Machine, earlier: [Verdict], later: [Verdict]) -> Bool {
+  later.size == earlier.size and every victim, verdict in later {
+    is_true_of(machine, victim, verdict)
+      and (earlier[victim].dependencies.is_empty() or not verdict.dependencies.is_empty())
+  }
+}
+
 spec fn all_hold(machine: Machine, victim: TestId, dependencies: [Dependency]) -> Bool {
   every dependency in dependencies { holds(machine, victim, dependency) }
 }
 
 spec fn holds(machine: Machine, victim: TestId, dependency: Dependency) -> Bool {
+  opaque
+
   dependency.victim == victim
     and is_confirmed(machine, dependency)
     and has_true_leak(machine, dependency)
@@ -139,23 +150,29 @@ fn follow_sweeps(machine: Machine, sweeps: [Sweep], victim: TestId, by_pairs: Ve
 
 // Gives each test that has no report one, if its result changes after all the sweep's other tests.
 fn try_each_last(machine: Machine, survey: Survey, sweep: Sweep, edit verdicts: [Verdict]) {
+  proved require survey.has_outcomes_of(machine)
+  proved require every victim, verdict in verdicts { is_true_of(machine, victim, verdict) }
+  claim adds_true_reports(machine, old verdicts, verdicts)
+
   // The timeline's gap moves most cheaply between tests that make the same common changes.
   candidates = parallel.filter(survey.tests_by_crowd(), test => {
     verdicts[test].dependencies.is_empty() and is_worth_trying_last(machine, survey, sweep, test)
   })
 
-  order = sweep.steps.keys()
   if candidates.size <= max_whole_runs {
     histories = parallel.map(candidates, victim => {
-      history_if_changed(machine, order, sweep.steps[victim].position, survey.passes_alone(victim))
+      sweep.try_last(machine, victim, survey.passes_alone(victim))
     })
 
     add_reports(machine, survey, candidates, histories, edit verdicts)
     return
   }
 
+  order = sweep.steps.keys()
   var timeline = Timeline.new(machine, order)
   for batch in candidates.chunks(max_histories_held) {
+    invariant adds_true_reports(machine, old verdicts, verdicts)
+
     histories = batch.map(victim => {
       timeline.move_gap(sweep.steps[victim].position)
       timeline.history_if_changed(survey.passes_alone(victim))
@@ -173,6 +190,10 @@ fn add_reports(
   histories: [List<TestId>?],
   edit verdicts: [Verdict],
 ) {
+  proved require survey.has_outcomes_of(machine)
+  proved require every victim, verdict in verdicts { is_true_of(machine, victim, verdict) }
+  claim adds_true_reports(machine, old verdicts, verdicts)
+
   found = parallel.filled_by(tests.size, at => {
     (victim, history) = (tests[at], try histories[at])
     var uncounted = 0
@@ -180,6 +201,8 @@ fn add_reports(
   })
 
   for at, victim in tests {
+    invariant adds_true_reports(machine, old verdicts, verdicts)
+
     dependency = found[at] else continue
     verdicts[victim].dependencies.push(dependency)
     verdicts[victim].unconfirmed = none

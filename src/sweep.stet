@@ -91,15 +91,10 @@ pub fn Sweep.history(self, victim: TestId) -> List<TestId> {
   history
 }
 
-// Runs the order with the test at this position moved to its end. If that test's result isn't
-// `passes_alone`, returns its history.
-pub fn history_if_changed(
-  machine: Machine,
-  order: [TestId],
-  position: Size,
-  passes_alone: Bool,
-) -> List<TestId>? {
-  test = order[position]
-  sweep = Sweep.new(machine, order[..position] + order[position + 1..] + [test], (_, _, _) => false)
-  if sweep.steps[test].passed == passes_alone { none } else { sweep.history(test) }
+// Runs the sweep again with this test moved to its end. If the test's result isn't `passes_alone`,
+// returns its history in that run.
+pub fn Sweep.try_last(self, machine: Machine, test: TestId, passes_alone: Bool) -> List<TestId>? {
+  others = @steps.keys().filter(other => other != test)
+  moved = Sweep.new(machine, others + [test], (_, _, _) => false)
+  if moved.steps[test].passed == passes_alone { none } else { moved.history(test) }
 }

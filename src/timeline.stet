@@ -113,7 +113,7 @@ fn Timeline.stale_after(self, position: Position, address: Address) -> Position?
 }
 
 // Runs the test that's left out after all the others. If its result isn't `passes_alone`, returns
-// its history in that run, just as `sweep.history_if_changed` does.
+// its history in that run, just as `Sweep.try_last` does.
 pub fn Timeline.history_if_changed(self, passes_alone: Bool) -> List<TestId>? {
   last = @machine.probe(@snapshot(@order.size), @order[@gap])
   if (last.outcome is :passed) == passes_alone { return none }
