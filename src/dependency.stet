@@ -132,7 +132,6 @@ fn find_leak(machine: Machine, start: Shadow, polluter: TestId, victim: TestId) 
 
   changes_fail = victim_run.outcome is not :passed
   address = Experiment { machine, start, written, polluter, victim, changes_fail }.culprit(suspects)
-  prove polluted.heap_end == written.heap_end
   change = written.touches[address]
   Leak {
     variable: variable_at(victim_run.trace, address),

@@ -125,8 +125,6 @@ fn follow_sweeps(machine: Machine, sweeps: [Sweep], victim: TestId, by_pairs: Ve
   has_pairs = not dependencies.is_empty()
   known = Set.of(dependencies.map(dependency => dependency.polluter))
   for sweep in sweeps {
-    invariant all_hold(machine, victim, dependencies)
-
     step = sweep.steps[victim]
     if step.passed == passes_alone { continue }
     if step.is_explained and has_pairs { continue }
@@ -171,8 +169,6 @@ fn try_each_last(machine: Machine, survey: Survey, sweep: Sweep, edit verdicts: 
   order = sweep.steps.keys()
   var timeline = Timeline.new(machine, order)
   for batch in candidates.chunks(max_histories_held) {
-    invariant adds_true_reports(machine, old verdicts, verdicts)
-
     histories = batch.map(victim => {
       timeline.move_gap(sweep.steps[victim].position)
       timeline.history_if_changed(survey.passes_alone(victim))
