@@ -228,11 +228,8 @@ test "a route of nine indexes is shown whole, and one of ten by its ends" with s
 
 test "a suite with a lone carriage return is refused, but one with CR LF is read" with scenarios {
   with_tool(() => {
-    write_file(
-      "old_mac",
-      "# Two tests\rglobal x\rtest a\r  store x, 1\rend\rtest b\r  load r0, x\r  expect r0 == 0\rend\r",
-    )
-
+    tests = "test a\r  store x, 1\rend\rtest b\r  load r0, x\r  expect r0 == 0\rend\r"
+    write_file("old_mac", "# Two tests\rglobal x\r{tests}")
     start = "global x\r\ntest a\r\n  store x, 1\r\nend\r\ntest b\r\n  load r0, x  # still fresh?"
     write_file("stray", "{start}\r  expect r0 == 0\r\nend\r\n")
     write_file("windows", "# Two tests\r\n{start}\r\n  expect r0 == 0\r\nend\r\n")

@@ -144,13 +144,14 @@ pub fn relay_suite(seed: u64) -> Text {
   for test in 0..3 + rng.below(6) {
     text.add("test t{test}; ")
     for phrase in 0..1 + rng.below(2) {
-      at = rng.below(places.size - 1)
+      (at, label) = (rng.below(places.size - 1), "l{phrase}")
       ((to_here, here), (to_next, next)) = (route(places[at]), route(places[at + 1]))
       text.add(match rng.below(12) {
         0..=1 => "store a, {rng.below(3)}"
         2..=4 => "{to_here}load r0, {here}; {to_next}store {next}, r0"
         5..=6 => "{to_next}load r0, {next}; expect r0 {pick(edit rng, ["==", "==", "!="])} 0"
-        7 => "{to_here}load r0, {here}; if r0 != 0 goto l{phrase}; {to_next}store {next}, 0; l{phrase}:"
+        7 => "{to_here}load r0, {here}; if r0 != 0 goto {label}; "
+          + "{to_next}store {next}, 0; {label}:"
         8 => "call prepend; call length; expect r4 != {6 + rng.below(2)}"
         else => "load r0, b; add r0, r0, 1; store b, r0; expect r0 != {5 + rng.below(4)}"
       })

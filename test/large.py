@@ -126,7 +126,8 @@ def many_tests_that_would_break_themselves_are_cheap():
     rng = random.Random(1)
     search_quickly(HABIT_WORDS + ONE_PAIR + "".join(
         f"global draft{n};global sent{n};"
-        f"test writes{n};{random_habits(rng, n)};load r0, sent{n};expect r0 == 0;store draft{n}, 1;end;"
+        f"test writes{n};{random_habits(rng, n)};"
+        f"load r0, sent{n};expect r0 == 0;store draft{n}, 1;end;"
         f"test sends{n};{random_habits(rng, n)};load r0, draft{n};store sent{n}, r0;end;"
         for n in range(15_000)), confirmed=1)
 
