@@ -1,7 +1,9 @@
 # Notes
 
 ## Open questions about the spec
-There are none.
+- **May a suite be slow so that no victim is missed when it's tried last?** We say yes. If leaving
+  out each of many tests changes what the rest read in a different way, each needs most of a run of
+  the suite. README.md lists that shape. The alternative is to pass over a third kind of test.
 
 ## Rules that must always hold
 1. A dependency is called confirmed only when two actual runs give the victim different results.

@@ -49,6 +49,8 @@ or suite, 3 if output was lost, and otherwise 0.
       expect r0 == 0
     end
 
+Lines end in LF or CR LF, and a suite with any other CR is refused.
+
 A word holds a 64-bit number or a pointer to a heap block. Each test starts with its registers, `r0`
 to `r15`, at 0 and its stack empty. Globals and the heap carry over, even from a test that fails.
 Below, R is a register, and A and B are registers or decimal numbers.
@@ -87,11 +89,16 @@ So a dependency that takes three or more tests can still be missed, with exit co
 it needs some other order, or a test between them undoes it, or its victim is passed over in step 3.
 
 On four cores, 100,000 small tests with 1,000 polluters take under a second, even if they all share a
-counter or a cache. These shapes are slower:
+counter or a cache. If most of them aren't passed over in step 3, the time still grows in step with
+the suite: under a second with one counter, and 7 s with a mix of six shared words. If more than 32
+are tried last in one direction, that takes about 100 bytes for each word that each test touches.
+These shapes are slower:
 - Many tests read a word that many change, and few of them leave memory alike. That's quadratic: 5,000
   tests that each leave one global a different value take 2 s.
 - Many victims need a longer order, and share a word such as a counter with the rest. That's quadratic
-  too, and 5,000 take 1.5 s.
+  too, and 5,000 take 1.5 s, or 6 s if they only show when they're tried last.
+- Many tests are tried last, and leaving out each changes what the later tests read in a way of its
+  own, as when each adds a different amount to a running total. That's quadratic: 5,000 take 4 s.
 - The orders are long. That's cubic: 1,000 tests that drain a pool of 500 take 10 s, and twice as
   many with twice the pool take eight times as long.
 
@@ -109,6 +116,8 @@ Proved of what the search returns, for any suite on which it finishes:
 - A test whose result changes when the whole suite runs forward or backward gets a report, though
   not always of each cause, or of the one in that run. If the search couldn't make one it would stop
   with a panic, and that it never does is only tested.
+
+All of that holds for reports from step 3 too, but which tests get one there is only tested.
 
 Proved of the machine:
 - To a running test, memory acts as one flat array: a load gives the last value stored. Of the words
@@ -128,9 +137,12 @@ limits. What's printed is compared with a second, plain machine that runs a suit
 - The assembler, the setup and the instructions: each outcome, with its line and its reason.
 - That no pair of tests is missed, that no order repeats a test, and that the variable is chosen as
   NOTES.md says. The proof would allow any change that the victim read, even a harmless one.
+- That a test with no other report gets one just when its result changes as it's tried last and it
+  isn't passed over, and that the order comes from that run. The faster way of trying many tests
+  last (src/timeline.stet) is compared with whole runs.
 - The wording and order of the reports, the `unconfirmed:` and `alone:` lines, and the counts of tests
   and dependencies. A few such suites go through the whole command, for its exit codes.
 
-Examples check the errors for a bad suite, the count of suggested orders, and when a victim of a pair
-gets a longer order too. That the search as a whole neither crashes nor hangs is only tested, on
-damaged, random and large suites.
+Random line ends check that a lone CR is refused. Examples check the other errors for a bad suite, the
+count of suggested orders, and when a victim of a pair gets a longer order too. That the search as a
+whole neither crashes nor hangs is only tested, on damaged, random and large suites.
