@@ -22,10 +22,12 @@ takes the whole suite if you name no tests:
 
     tmp/pollution run examples/shop.suite fails_fast retries_by_default
 
+For a long order, give `--order FILE` in place of the tests, with white space between their names.
+
 `find --unconfirmed` also lists the tests that read a leftover but kept their result.
 
-The exit code is 1 if `find` confirms a dependency or a test fails in `run`, 2 for a bad command line
-or suite, 3 if output was lost, and otherwise 0.
+The exit code is 1 if `find` confirms a dependency or a test fails in `run`, 2 for a bad command line,
+order or suite, 3 if output was lost, and otherwise 0.
 
 ## Writing a suite
 

@@ -2,6 +2,7 @@
 import cli
 import io
 import system
+import unicode
 import ./assembler { assemble }
 import ./finder
 import ./machine { Machine, SetupFailed }
@@ -11,20 +12,31 @@ import ./tokens { SyntaxError }
 
 // Finds tests that depend on memory left behind by other tests.
 type Command =
-  | find(suite: cli.File, FindOptions)       // report each dependency, with an order that shows it
-  | run(suite: cli.File, tests: List<Text>)  // run these tests, or all, in order on a fresh machine
+  // report each dependency, with an order that shows it
+  | find(suite: cli.File, FindOptions)
+  // run these tests, or all, in order on a fresh machine
+  | run(suite: cli.File, tests: List<Text>, OrderOptions)
 
 data FindOptions {
   unconfirmed: Bool,  // also list the tests that read a leftover, but kept their result
 }
 
+data OrderOptions {
+  order: cli.File?,  // take the tests from this file, with white space between their names
+}
+
 Command is cli.Cli
 FindOptions is cli.Cli
+OrderOptions is cli.Cli { order as "--order FILE" }
 
 type Failure = bad_input(Text) | output_lost(Text)
 
+fn read_text(file: cli.File) -> Text {
+  io.read_text(file.path()) catch e { fail Failure.bad_input(e.unquoted()) }
+}
+
 fn load(file: cli.File) -> Machine {
-  text = io.read_text(file.path()) catch e { fail Failure.bad_input(e.unquoted()) }
+  text = read_text(file)
   Machine.boot(assemble(text)) catch e {
     fail Failure.bad_input(match e {
       SyntaxError(error) => "{file.text()}:{error.line}: {error.message}"
@@ -42,6 +54,19 @@ fn find(machine: Machine, options: FindOptions) -> u8 {
   verdicts = finder.find(machine)
   print(report.findings_text(machine, verdicts, options.unconfirmed))
   if verdicts.all(verdict => verdict.dependencies.is_empty()) { 0 } else { 1 }
+}
+
+// Returns the names from the command line, or from the file that it gives in their place.
+fn given_names(take tests: List<Text>, options: OrderOptions) -> List<Text> {
+  file = options.order else return tests
+  if not tests.is_empty() {
+    fail Failure.bad_input("give either --order or tests, but not both")
+  }
+
+  text = read_text(file)
+  names: List<Text> = unicode.words(text).map(name => copy name)
+  if names.is_empty() { fail Failure.bad_input("{file.text()}: it names no tests") }
+  names
 }
 
 fn order_named(machine: Machine, names: [Text]) -> List<TestId> {
@@ -70,7 +95,7 @@ fn main() -> u8 {
   command = cli.read<Command>("pollution") catch e { return cli.report(e) }
   match command {
     :find(suite, options) => find(load(suite), options)
-    :run(suite, tests) => run(load(suite), tests)
+    :run(suite, tests, options) => run(load(suite), given_names(tests, options))
   } catch failure {
     match failure {
       :bad_input(message) => report_error(2, message)

@@ -78,7 +78,7 @@ test "lost output exits with 3" with scenarios {
 
 // Runs find on a suite in which `;` may stand for a line break.
 fn find_in(text: Str) -> CommandResult {
-  write_file("s", text.replace(";", "\n"))
+  write_suite("s", text)
   run_command("find s")
 }
 
@@ -357,5 +357,54 @@ test "a test isn't a victim if its result only changes once it has run itself" w
       """)
     expect found
       == CommandResult { stdout: "2 tests, 1 suggested order tried, 0 dependencies confirmed\n" }
+  })
+}
+
+const login = """
+  global config; global session
+  setup; alloc r0, 1; store r0[0], 42; store config, r0; end
+  test logs_in; load r0, config; load r1, r0[0]; store session, r1; end
+  test logs_out; store session, 0; end
+  test shows_profile; load r0, session; expect r0 == 42; end
+  test shuts_down; load r0, config; free r0; end
+  """
+
+// Writes a suite in which `;` may stand for a line break.
+fn write_suite(path: Str, text: Str) { write_file(path, text.replace(";", "\n")) }
+
+test "run takes its order from a file, with any white space between the names" with scenarios {
+  with_tool(() => {
+    write_suite("login", login)
+    write_file(
+      "order",
+      each(
+        "logs_in shows_profile\nlogs_out\nshows_profile\n",
+        " logs_in\r\n\tshows_profile\u{b}logs_out\u{a0}\n\nshows_profile",
+      ),
+    )
+    expect run_command("run --order order login") == CommandResult {
+      exit_code: 1,
+      stdout: """
+        logs_in passes
+        shows_profile passes
+        logs_out passes
+        shows_profile fails at line 18: 0 == 42 is false
+
+        """,
+    }
+  })
+}
+
+test "an order file has to be readable, name tests and be the only order" with scenarios {
+  with_tool(() => {
+    command = "run shop"
+    write_file("blank", each("", " \r\n\t"))
+    write_file("typo", "logs_in logs_out")
+    write_file("good", "logs_in")
+    expect run_command("{command} --order x") == refused("x: no such file or folder")
+    expect run_command("{command} --order blank") == refused("blank: it names no tests")
+    expect run_command("{command} --order typo") == refused("there's no test named logs_out")
+    expect run_command("{command} --order good logs_in")
+      == refused("give either --order or tests, but not both")
   })
 }
