@@ -4,6 +4,7 @@ import ./dependency { Dependency, confirm, has_true_leak, is_confirmed }
 import ./machine { Machine }
 import ./pairs { Survey }
 import ./processor { Outcome }
+import ./shadow { Shadow, Trace }
 import ./shrink { shrink }
 import ./suite { TestId }
 import ./sweep { LeftoverRead, Sweep }
@@ -50,6 +51,34 @@ pub fn find(machine: Machine) -> List<Verdict> {
   try_each_last(machine, survey, sweeps[0], edit verdicts)
   try_each_last(machine, survey, sweeps[1], edit verdicts)
   verdicts
+}
+
+// Returns the verdict that `find` gives this test, without the cost of searching for the others.
+pub fn find_for(machine: Machine, victim: TestId) -> Verdict {
+  claim is_true_of(machine, victim, result)
+
+  survey = Survey.new(machine)
+  tests = machine.all_tests()
+  by_pairs = try_pairs(machine, survey, victim)
+  sweeps = [tests, tests.reversed()].map(order => {
+    Sweep.new(machine, order, (test, shadow, trace) => {
+      test == victim and meets_a_pair(by_pairs, shadow, trace)
+    })
+  })
+
+  verdict = follow_sweeps(machine, sweeps, victim, by_pairs)
+  if not verdict.dependencies.is_empty() { return verdict }
+
+  passes_alone = survey.passes_alone(victim)
+  for sweep in sweeps {
+    if not is_worth_trying_last(machine, survey, sweep, victim) { continue }
+    history = sweep.try_last(machine, victim, passes_alone) else continue
+    var uncounted = 0
+    dependency = shrink_and_confirm(machine, history, victim, passes_alone, edit uncounted)
+    return Verdict { ..verdict, dependencies: [dependency], unconfirmed: none }
+  }
+
+  verdict
 }
 
 spec fn is_true_of(machine: Machine, victim: TestId, verdict: Verdict) -> Bool {
@@ -105,9 +134,11 @@ fn run_sweep(machine: Machine, order: [TestId], by_pairs: [Verdict]) -> Sweep {
     every at in 0..later { order[at] != order[later] }
   }
 
-  Sweep.new(machine, order, (test, shadow, trace) => {
-    by_pairs[test].dependencies.any(dependency => dependency.is_met_in(shadow, trace))
-  })
+  Sweep.new(machine, order, (test, shadow, trace) => meets_a_pair(by_pairs[test], shadow, trace))
+}
+
+fn meets_a_pair(by_pairs: Verdict, shadow: Shadow, trace: Trace) -> Bool {
+  by_pairs.dependencies.any(dependency => dependency.is_met_in(shadow, trace))
 }
 
 // Adds a longer order for each sweep in which the victim's pairs don't account for its result.

@@ -3,6 +3,7 @@ import ./report
 import ./assembler { assemble }
 import ./helpers { boot }
 import ./model { Plan }
+import ./random_suites { random_suite, relay_suite }
 
 // Returns the order that's reported for each dependency.
 fn orders(text: Str) -> List<Text> {
@@ -300,4 +301,14 @@ test "few tests or many are tried last with the same reports, and only victims g
   }
 
   expect orders("{globals}; {tests.join(";")}") == expected
+}
+
+test "a search for one test gives the verdict that it has in a search for all" {
+  set_time_limit(120s)
+  for seed in u64(0)..2000 {
+    for text in [random_suite(seed), relay_suite(seed)] {
+      machine = boot(text)
+      expect machine.all_tests().map(test => find_for(machine, test)) == find(machine)
+    }
+  }
 }
