@@ -16,6 +16,7 @@ pub data Experiment {
   start: read Shadow,
   written: read Trace,
   polluter: TestId,
+  between: [TestId],  // These run after the polluter, and before the victim.
   victim: TestId,
   changes_fail: Bool,  // The victim fails with all the changes and passes with none, or vice versa.
 }
@@ -31,6 +32,38 @@ pub fn Experiment.culprit(self, suspects: [Address]) -> Address {
     if touch.read_at is not none and suspected.has(address) { address } else { none }
   })
 
+  @choose(suspected, candidates, failing.outcome)
+}
+
+// Returns a word that changes the victim's result if it alone is put back. The suspects are the
+// changes that any later test reads, in the order of those reads.
+pub fn Experiment.decider(self, suspects: [Address]) -> Address? {
+  claim if result is some(word) { suspects.has(word) }
+
+  for word in reverse suspects.last_items(max_tried_singly) {
+    if (@run_with(address => address != word).outcome is :passed) == @changes_fail { return word }
+  }
+
+  none
+}
+
+// Returns one of those suspects that has a part in the victim's result. Returns none if that result
+// is the same with all of the changes put back.
+pub fn Experiment.contributor(self, suspects: [Address]) -> Address? {
+  claim if result is some(word) { suspects.has(word) }
+
+  if (@run_with(_ => false).outcome is :passed) != @changes_fail { return none }
+  @choose(Set.of(suspects), suspects, @run_with(_ => @changes_fail).outcome)
+}
+
+fn Experiment.choose(
+  self,
+  suspected: Set<Address>,
+  candidates: [Address],
+  failure: Outcome,
+) -> Address {
+  claim candidates.has(result)
+
   // The best answer is a word that cures the failure by itself, or else one that causes it.
   latest = candidates.last_items(max_tried_singly)
   for word in reverse latest {
@@ -39,7 +72,7 @@ pub fn Experiment.culprit(self, suspects: [Address]) -> Address {
 
   for word in reverse latest {
     outcome = @run_with(address => (address == word) == @changes_fail).outcome
-    if outcome == failing.outcome { return word }
+    if outcome == failure { return word }
   }
 
   // It takes several, so find one that brings the failure about along with those read before it.
@@ -48,7 +81,7 @@ pub fn Experiment.culprit(self, suspects: [Address]) -> Address {
     count = (too_few + enough) / 2
     first = Set.of(candidates[..count])
     run = @run_with(address => suspected.has(address) and first.has(address) == @changes_fail)
-    if fail_alike(run.outcome, failing.outcome) { enough = count } else { too_few = count }
+    if fail_alike(run.outcome, failure) { enough = count } else { too_few = count }
   }
 
   candidates[enough - 1]
@@ -65,7 +98,9 @@ fn Experiment.run_with(self, is_kept: fn(Address) -> Bool) -> Run {
     heap_end: @written.heap_end,
   }
 
-  @machine.probe(@start.recorded(@machine.image, @polluter, kept), @victim)
+  var shadow = @start.recorded(@machine.image, @polluter, kept)
+  for test in @between { _ = @machine.run(edit shadow, test) }
+  @machine.probe(shadow, @victim)
 }
 
 // A test that spins can run out of steps at any line of its loop.

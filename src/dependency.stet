@@ -131,7 +131,8 @@ fn find_leak(machine: Machine, start: Shadow, polluter: TestId, victim: TestId) 
   })
 
   changes_fail = victim_run.outcome is not :passed
-  address = Experiment { machine, start, written, polluter, victim, changes_fail }.culprit(suspects)
+  experiment = Experiment { machine, start, written, polluter, between: [], victim, changes_fail }
+  address = experiment.culprit(suspects)
   change = written.touches[address]
   Leak {
     variable: variable_at(victim_run.trace, address),
