@@ -39,11 +39,6 @@ fn base_after(base: [TestId], tests: [TestId]) -> [TestId] {
   base[done..]
 }
 
-// Whether all of the base's tests are among the earlier ones, in the same sequence.
-pub fn is_drawn_from(base: [TestId], earlier: [TestId]) -> Bool {
-  base_after(base, earlier).is_empty()
-}
-
 // `shadow` is what the tests that have been kept so far leave behind.
 type Sieve { machine: read Machine, victim: TestId, shadow: Shadow, suspects: Set<TestId> = Set() }
 

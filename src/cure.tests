@@ -15,11 +15,6 @@ test "a test that a later one cleans up after isn't part of the cure" {
   expect Cure.new(machine, [0, 1, 2], [], 3).tests == [1]
 }
 
-test "a base has to keep the order's sequence" {
-  expect is_drawn_from([], []) and is_drawn_from([4, 1], [3, 4, 2, 1, 0])
-  expect not is_drawn_from([1, 4], [3, 4, 2, 1, 0]) and not is_drawn_from([4, 5], [4])
-}
-
 // Cures a random order from a random base, and returns the size of the cure.
 fn check_cure(text: Str, seed: u64) -> Int {
   (machine, reference) = (Machine.boot(assemble(text)), Reference.new(text))

@@ -83,7 +83,7 @@ pub spec fn has_true_leak(machine: Machine, dependency: Dependency) -> Bool {
     )
 }
 
-fn run_trial(machine: Machine, take order: List<TestId>) -> Trial {
+pub fn run_trial(machine: Machine, take order: List<TestId>) -> Trial {
   outcome = machine.outcomes(order).last() else panic("an order ends with its victim")
   Trial { order, outcome }
 }

@@ -4,6 +4,7 @@ import io
 import system
 import unicode
 import ./assembler { assemble }
+import ./explainer
 import ./finder
 import ./machine { Machine, SetupFailed }
 import ./report
@@ -16,6 +17,8 @@ type Command =
   | find(suite: cli.File, FindOptions)
   // run these tests, or all, in order on a fresh machine
   | run(suite: cli.File, tests: List<Text>, OrderOptions)
+  // say why the victim fails in this order of tests, or in the suite's
+  | explain(suite: cli.File, victim: Text, tests: List<Text>, OrderOptions)
 
 data FindOptions {
   unconfirmed: Bool,  // also list the tests that read a leftover, but kept their result
@@ -87,6 +90,27 @@ fn run(machine: Machine, names: [Text]) -> u8 {
   if outcomes.all(outcome => outcome is :passed) { 0 } else { 1 }
 }
 
+// Returns the tests that run before the victim.
+fn tests_before(machine: Machine, order: [TestId], victim: TestId) -> [TestId] {
+  var seen = Set<TestId>()
+  for test in order {
+    if not seen.add(test) {
+      fail Failure.bad_input("the order repeats {machine.name(test)}")
+    }
+  }
+
+  at = order.find(victim) else fail Failure.bad_input("the order lacks {machine.name(victim)}")
+  order[..at]
+}
+
+fn explain(machine: Machine, victim_name: Text, names: [Text]) -> u8 {
+  victim = order_named(machine, [victim_name])[0]
+  order = order_named(machine, names)
+  explanation = explainer.explain(machine, tests_before(machine, order, victim), victim)
+  print(report.explanation_text(machine, victim, explanation))
+  if explanation.outcome is :passed { 0 } else { 1 }
+}
+
 fn report_error(exit_code: u8, message: Str) -> u8 {
   io.report(exit_code, "pollution: {system.unquoted_line(message)}")
 }
@@ -96,6 +120,8 @@ fn main() -> u8 {
   match command {
     :find(suite, options) => find(load(suite), options)
     :run(suite, tests, options) => run(load(suite), given_names(tests, options))
+    :explain(suite, victim, tests, options) =>
+      explain(load(suite), victim, given_names(tests, options))
   } catch failure {
     match failure {
       :bad_input(message) => report_error(2, message)

@@ -1,6 +1,8 @@
 // The words that the program prints.
 import ./dependency { Dependency, Leak, Trial }
+import ./explainer { Explanation, Pollution }
 import ./finder { Verdict }
+import ./link { Link }
 import ./machine { Machine }
 import ./processor { Fault, Outcome }
 import ./shadow { Word }
@@ -82,7 +84,10 @@ fn add_dependency(edit output: Text, machine: Machine, dependency: Dependency) {
   output.add("  variable: {leak_text(machine, dependency.leak)}\n")
   add_trial(edit output, machine, "order:", dependency.victim, dependency.polluted)
   add_trial(edit output, machine, "control:", dependency.victim, dependency.control)
-  output.add("\n")
+}
+
+fn alone_line(machine: Machine, test: TestId, verdict: Verdict) -> Text {
+  "alone: {outcome_text(machine, test, verdict.alone)}\n"
 }
 
 fn leftover_text(machine: Machine, reader: TestId, leftover: LeftoverRead) -> Text {
@@ -94,7 +99,10 @@ fn leftover_text(machine: Machine, reader: TestId, leftover: LeftoverRead) -> Te
 pub fn findings_text(machine: Machine, verdicts: [Verdict], lists_unconfirmed: Bool) -> Text {
   var output = ""
   for verdict in verdicts {
-    for dependency in verdict.dependencies { add_dependency(edit output, machine, dependency) }
+    for dependency in verdict.dependencies {
+      add_dependency(edit output, machine, dependency)
+      output.add("\n")
+    }
   }
 
   for test, verdict in verdicts {
@@ -103,7 +111,7 @@ pub fn findings_text(machine: Machine, verdicts: [Verdict], lists_unconfirmed: B
     }
 
     if verdict.dependencies.is_empty() and verdict.alone is not :passed {
-      output.add("alone: {outcome_text(machine, test, verdict.alone)}\n")
+      output.add(alone_line(machine, test, verdict))
     }
   }
 
@@ -111,5 +119,47 @@ pub fn findings_text(machine: Machine, verdicts: [Verdict], lists_unconfirmed: B
   confirmed = verdicts.sum(verdict => verdict.dependencies.size)
   output.add("{verdicts.size.with_noun("test")}, {tried} tried, ")
   output.add("{confirmed.with_noun("dependency", "dependencies")} confirmed\n")
+  output
+}
+
+fn link_text(machine: Machine, victim: TestId, link: Link) -> Text {
+  text = leak_text(machine, link.leak)
+  if link.reader == victim { text } else { "{text} by {machine.name(link.reader)}" }
+}
+
+fn add_pollution(edit output: Text, machine: Machine, victim: TestId, pollution: Pollution) {
+  output.add("confirmed: {machine.name(pollution.polluter)} pollutes {machine.name(victim)}\n")
+  output.add("  variable: {link_text(machine, victim, pollution.cause)}\n")
+  for link in pollution.via {
+    output.add("  via:      {machine.name(link.writer)}: {link_text(machine, victim, link)}\n")
+  }
+
+  add_trial(edit output, machine, "order:", victim, pollution.polluted)
+  add_trial(edit output, machine, "control:", victim, pollution.control)
+}
+
+pub fn explanation_text(machine: Machine, victim: TestId, explanation: Explanation) -> Text {
+  var output = "{outcome_text(machine, victim, explanation.outcome)}\n"
+  match explanation.diagnosis {
+    :healthy => {}
+    :cured(pollutions) => {
+      for pollution in pollutions {
+        output.add("\n")
+        add_pollution(edit output, machine, victim, pollution)
+      }
+
+      cure = pollutions.map(pollution => machine.name(pollution.polluter))
+      output.add("\ncure: leave out {cure.join(" ")}\n")
+    }
+    :uncured(verdict) => {
+      for dependency in verdict.dependencies {
+        output.add("\n")
+        add_dependency(edit output, machine, dependency)
+      }
+
+      if verdict.dependencies.is_empty() { output.add("\n{alone_line(machine, victim, verdict)}") }
+    }
+  }
+
   output
 }
