@@ -164,3 +164,32 @@ pub fn relay_suite(seed: u64) -> Text {
 
   text.replace(";", "\n")
 }
+
+const session_phrases: List<Text> = [
+  "load r0, tree; load r0, r0[2]; store a, r0",
+  "load r0, tree; load r0, r0[2]; store a, r0; load r1, list; store r1[0], r0",
+  "load r0, tree; load r0, r0[2]; load r1, list; store r1[0], r0",
+  "load r0, list; load r0, r0[0]; store a, r0",
+  "load r0, a; store a, 0",
+  "load r0, list; load r1, r0[0]; store r0[0], 0",
+  "load r0, tree; store r0[2], 0",
+  "load r0, tree; free r0",
+  "call prepend",
+  "alloc r0, 2",
+  "load r0, a; expect r0 == 1",
+  "load r0, list; load r0, r0[0]; expect r0 == 1",
+  "load r0, list; load r0, r0[0]; load r1, a; or r0, r0, r1; expect r0 == 1",
+]
+
+// A suite in which many tests fail alone, and need others that may be broken or undone in turn.
+// Half of them also add to a harmless counter.
+pub fn session_suite(seed: u64) -> Text {
+  var rng = random.new(seed), text = "limit 90; {shared_part}\n"
+  for test in 0..4 + rng.below(6) {
+    text.add("test t{test}; ")
+    if rng.below(2) == 0 { text.add("load r0, b; add r0, r0, 1; store b, r0; ") }
+    text.add("{pick(edit rng, session_phrases)}; end\n")
+  }
+
+  text.replace(";", "\n")
+}

@@ -183,6 +183,94 @@ pub fn Reference.first_leftover(self, order: [Text]) -> Text? {
   none
 }
 
+// Identifies a cell in any run. A block that a test made is known by that test, and by the number
+// of words that it had made before.
+type CellKey = fresh(Cell) | made(by: Text, offset: Int)
+
+// One test's part in a run. `before` is the memory that it found.
+type Turn { test: Text, before: Memory, execution: Execution }
+
+// Runs an order. As the writer ends, the cell with this key gets back the value that it found.
+fn Reference.turns(self, order: [Text], writer: Str, put_back: CellKey?) -> List<Turn> {
+  var memory = copy @fresh, turns = List<Turn>()
+  for test in order {
+    turn = Turn { test, before: memory, execution: @execute(memory, ["test", test]) }
+    memory = turn.execution.memory
+    if test == writer {
+      cells = turn.before.cells.keys().filter(cell => key_of(cell, turns) == put_back)
+      memory = memory.taking(cells, turn.before)
+    }
+
+    turns.push(turn)
+  }
+
+  turns
+}
+
+fn key_of(cell: Cell, turns: [Turn]) -> CellKey {
+  (block, offset) = match cell {
+    :global(_) => return :fresh(cell)
+    :liveness(block) => (block, 0)
+    :element(block, index) => (block, 1 + index)
+  }
+
+  for turn in turns {
+    (first, sizes) = (turn.before.block_sizes.size, turn.execution.memory.block_sizes)
+    if first <= block < sizes.size {
+      return :made(turn.test, sizes[first..block].sum(size => size + 1) + offset)
+    }
+  }
+
+  :fresh(cell)
+}
+
+// Describes each of the writer's changes that a later test of the order reads.
+fn Reference.reads_of(self, order: [Text], writer: Str) -> Map<CellKey, Text> {
+  var lines = Map<CellKey, Text>()
+  turns = @turns(order, writer, none)
+  at = turns.find_where(turn => turn.test == writer) else return lines
+  Turn { before, execution: wrote, .. } = turns[at]
+  for cell, from in before.cells {
+    to = wrote.memory.cells[cell]
+    if from == to { continue }
+    var later = turns[at + 1..]
+    if later.find_where(turn => turn.before.cells[cell] != to) is some(end) { later = later[..end] }
+    readers = later.filter(turn => turn.execution.reads.has(cell))
+    reader =
+      readers.first_where(turn => turn.test == order.last()) else readers.first() else continue
+
+    what = if cell is :liveness(_) {
+      "freed at line {wrote.writes[cell]}, used"
+    } else {
+      (old_text, new_text) = (wrote.memory.show(from), wrote.memory.show(to))
+      "changed from {old_text} to {new_text} at line {wrote.writes[cell]}, read"
+    }
+
+    by = if reader.test == order.last() { "" } else { " by {reader.test}" }
+    lines[key_of(cell, turns)] =
+      "{reader.execution.name(cell)}, {what} at line {reader.execution.reads[cell]}{by}"
+  }
+
+  lines
+}
+
+// A line that explain might print about a test, and whether putting its word back is enough.
+pub data Clue { line: Text, is_from_control: Bool, removes_problem: Bool }
+
+pub fn Reference.clues(self, order: [Text], control: [Text], writer: Str) -> List<Clue> {
+  var lines = @reads_of(control, writer)
+  in_order = @reads_of(order, writer)
+  for key, line in in_order { lines[key] = line }
+  lines.map((key, line) => {
+    passes = [order, control].map(run => @turns(run, writer, key)[run.size - 1].execution.passed())
+    Clue {
+      line,
+      is_from_control: not in_order.has(key),
+      removes_problem: passes[0] or not passes[1],
+    }
+  })
+}
+
 fn Execution.passed(self) -> Bool { @failure is none }
 
 fn Execution.fails_like(self, other: Execution) -> Bool {

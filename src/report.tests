@@ -2,6 +2,7 @@
 import random
 import ./assembler { assemble }
 import ./finder { find }
+import ./helpers { after_label }
 import ./random_suites { random_suite, relay_suite }
 import ./reference { Change, Reference, Role, words_of }
 
@@ -37,11 +38,6 @@ test "outcomes agree on enough orders to meet every fault many times" {
 
 // A report as it was read back from the output, with all the changes that it might have named.
 data Report { victim: Text, order: List<Text>, variable: Text, role: Role, changes: List<Change> }
-
-fn after_label(line: Str, label: Str) -> Str {
-  expect line.starts_with(label)
-  line[label.size..]
-}
 
 fn check_report(reference: Reference, text: Str) -> Report {
   lines = text.lines()

@@ -1,0 +1,148 @@
+// These tests check what explain prints for random orders against the reference machine.
+import random
+import ./report
+import ./assembler { assemble }
+import ./finder { find }
+import ./helpers { after_label }
+import ./random_suites { random_suite, relay_suite, session_suite }
+import ./reference { Reference, words_of }
+
+// A suite, the tests that ran before the victim, and the parts that find prints about the victim.
+type Case { reference: Reference, earlier: List<Text>, victim: Text, found: List<Text> }
+
+// Counts the kinds of answer that have been checked.
+type Tally = Map<Text, Int>
+
+fn Case.passes_after(self, tests: [Text]) -> Bool { @reference.passes(tests + [@victim]) }
+
+fn Case.is_in_sequence(self, tests: [Text]) -> Bool {
+  tests == @earlier.filter(test => tests.has(test))
+}
+
+fn omit(tests: [Text], left_out: [Text]) -> List<Text> {
+  tests.filter(test => not left_out.has(test))
+}
+
+fn Case.has_cure(self) -> Bool {
+  for size in 0..=@earlier.size {
+    if @passes_after(@earlier[..size]) { return true }
+  }
+
+  @found.any(part => {
+    part.starts_with("confirmed: {@victim} needs ")
+      and @is_in_sequence(omit(words_of(after_label(part.lines()[2], "  order:")), [@victim]))
+  })
+}
+
+fn Case.check_report(self, polluter: Text, text: Str, edit tally: Tally) {
+  lines = text.lines()
+  [heading, variable, .., order_line, outcome, control_line, control_outcome] =
+    lines else panic("a report has at least six lines")
+  order = words_of(after_label(order_line, "  order:    "))
+  (tests, control) = (order[..order.size - 1], omit(order, [polluter]))
+  others = omit(tests, [polluter])
+  expect heading == "confirmed: {polluter} pollutes {@victim}"
+  expect order.last() == @victim and @is_in_sequence(tests)
+  expect outcome == "            -> {@reference.outcome(order)}"
+  expect control_line == "  control:  {control.join(" ")}"
+  expect control_outcome == "            -> {@victim} passes"
+  expect not @passes_after(tests) and @passes_after(others)
+  for test in others {
+    expect @passes_after(omit(tests, [test])) or not @passes_after(omit(others, [test]))
+  }
+
+  if tests.last() != polluter {
+    expect not @passes_after([])
+    tally.increment("early polluter")
+  }
+
+  expect lines.size == 6 + others.size
+  @check_line(order, control, polluter, after_label(variable, "  variable: "), edit tally)
+  for at, test in others {
+    @check_line(
+      order,
+      control,
+      test,
+      after_label(lines[2 + at], "  via:      {test}: "),
+      edit tally,
+    )
+  }
+}
+
+fn Case.check_line(self, order: [Text], control: [Text], test: Str, line: Str, edit tally: Tally) {
+  clues = @reference.clues(order, control, test)
+  best = if clues.any(clue => clue.removes_problem) {
+    clues.filter(clue => clue.removes_problem)
+  } else {
+    tally.increment("no one word")
+    clues
+  }
+
+  expect best.map(clue => clue.line).has(line)
+  if best.size < clues.size { tally.increment("harmless word") }
+  if best.all(clue => clue.is_from_control) { tally.increment("control") }
+  for part in [" by ", "freed", "["] {
+    if line.contains(part) { tally.increment(part) }
+  }
+}
+
+fn Case.check(self, output: Str, edit tally: Tally) {
+  expect output.ends_with("\n")
+  parts: List<Text> = output[..output.size - 1].split_text("\n\n").map(part => copy part)
+  expect parts[0] == @reference.outcome(@earlier + [@victim])
+  if @passes_after(@earlier) {
+    expect parts.size == 1
+  } else if not @has_cure() {
+    expect parts[1..] == @found
+    tally.increment(if parts[1].starts_with("alone: ") { "alone" } else { "needs" })
+  } else {
+    cure = words_of(after_label(parts[parts.size - 1], "cure: leave out "))
+    expect @is_in_sequence(cure) and parts.size == cure.size + 2
+    expect @passes_after(omit(@earlier, cure))
+    for at, polluter in cure {
+      expect not @passes_after(omit(@earlier, omit(cure, [polluter])))
+      @check_report(polluter, parts[at + 1], edit tally)
+    }
+
+    if cure.size > 1 { tally.increment("several polluters") }
+  }
+}
+
+// Explains each test of a shuffled suite.
+fn check_explanations(text: Str, seed: u64, edit tally: Tally) {
+  (machine, reference) = (Machine.boot(assemble(text)), Reference.new(text))
+  findings = report.findings_text(machine, find(machine), false)
+  var rng = random.new(~seed), order = machine.all_tests()
+  rng.shuffle(edit order)
+  for at, victim in order {
+    name = reference.tests[victim]
+    needs = findings.split_text("\n\n").filter(part => part.starts_with("confirmed: {name} needs "))
+    alone = findings.lines().filter(line => line.starts_with("alone: {name} "))
+    earlier = order[..at].map(test => reference.tests[test])
+    case = Case { reference, earlier, victim: name, found: (needs + alone).map(part => copy part) }
+    explanation = explain(machine, order[..at], victim)
+    case.check(report.explanation_text(machine, victim, explanation), edit tally)
+  }
+}
+
+test "every line that explain prints is true, and a cure is given just when it's due" (seed: u64) {
+  var tally = Tally()
+  check_explanations(random_suite(seed), seed, edit tally)
+}
+
+test "explanations agree on enough orders to meet every kind many times" {
+  set_time_limit(120s)
+  var tally = Tally()
+  for seed in u64(0)..1500 {
+    for text in [random_suite(seed, max_tests: 10), relay_suite(seed), session_suite(seed)] {
+      check_explanations(text, seed, edit tally)
+    }
+  }
+
+  kinds: List<Text> = [
+    "alone", "needs", "several polluters", "early polluter", "no one word", "harmless word",
+    "control", " by ", "freed", "[",
+  ]
+
+  expect kinds.filter(kind => (tally.get(kind) else 0) < 25) == []
+}
