@@ -1,5 +1,5 @@
 #!/usr/bin/env python3
-"""Searches large suites with the built program, and replays printed orders in new processes."""
+"""Gives large suites to the built program, and replays printed orders in new processes."""
 import os
 import random
 import re
@@ -33,9 +33,9 @@ def search(suite, confirmed):
     return found.stdout
 
 
-def cpu_seconds(command):
+def cpu_seconds(command, *arguments):
     start = os.times()
-    pollution(command, "large.suite")
+    pollution(command, "large.suite", *arguments)
     return os.times().children_user - start.children_user
 
 
@@ -132,6 +132,56 @@ def many_tests_that_would_break_themselves_are_cheap():
         for n in range(15_000)), confirmed=1)
 
 
+def write_order(names):
+    with open("large.order", "w") as file:
+        file.write("\n".join(names))
+
+
+def explain_quickly(words, bodies, victim):
+    """Explains a shuffled order of 100,000 tests and a victim, which all share a counter.
+
+    `bodies` is what else the tests at some places do. Returns the places of the cure's tests.
+    """
+    order = [f"t{n}" for n in range(100_000)]
+    tests = [f"test t{n};call bump;{bodies.get(n, '')};end;" for n in range(100_000)]
+    random.Random(1).shuffle(tests)
+    with open("large.suite", "w") as file:
+        suite = f"{COUNTER}{words}test victim;call bump;{victim};end;{''.join(tests)}"
+        file.write(suite.replace(";", "\n"))
+
+    write_order(order + ["victim"])
+    running = cpu_seconds("run", "--order", "large.order")
+    start = os.times().children_user
+    explained = pollution("explain", "large.suite", "victim", "--order", "large.order")
+    seconds = os.times().children_user - start
+    assert seconds < 5 + 100 * running, f"explain took {seconds:.1f} s, and run {running:.1f} s"
+    assert explained.returncode == 1 and " count, " not in explained.stdout
+
+    cure = set(explained.stdout.split("cure: leave out ")[1].split())
+    write_order([test for test in order if test not in cure] + ["victim"])
+    cured = pollution("run", "large.suite", "--order", "large.order")
+    assert cured.stdout.endswith("\nvictim passes\n")
+    return sorted(int(test[1:]) for test in cure)
+
+
+def thirty_polluters_are_explained_quickly():
+    places = sorted(random.Random(1).sample(range(1000, 99_000), 30))
+    flags = "global mode;" + "".join(f"global g{n};" for n in places)
+    expects_no_flag = ";".join(f"load r0, g{n};expect r0 == 0" for n in places)
+    assert explain_quickly(flags, {n: f"store g{n}, 1" for n in places}, expects_no_flag) == places
+
+    chains = {0: "store mode, 1", **{n: f"load r0, mode;store g{n}, r0" for n in places}}
+    assert explain_quickly(flags, chains, expects_no_flag) == places
+
+    # The victim needs a login, which they undo. Or it comes last, and they break it beforehand.
+    words, login = "global session;global key = 1;", "load r0, key;store session, r0"
+    expects_session = "load r0, session;expect r0 == 1"
+    undone = {0: login, **{n: "store session, 0" for n in places}}
+    assert explain_quickly(words, undone, expects_session) == places
+    broken = {99_999: login, **{n: "store key, 0" for n in places}}
+    assert explain_quickly(words, broken, expects_session) == places
+
+
 many_tests_need_few_orders()
 a_shared_counter_does_not_hide_a_chain()
 a_pool_runs_out()
@@ -142,3 +192,4 @@ a_mix_of_harmless_habits_is_cheap()
 many_victims_inside_a_chain_are_cheap()
 a_counter_with_just_enough_room_is_cheap()
 many_tests_that_would_break_themselves_are_cheap()
+thirty_polluters_are_explained_quickly()
