@@ -11,6 +11,8 @@ import ./suite { TestId }
 
 // Returns the shortest start of the order after which the victim passes, which may be empty.
 pub fn passing_start(machine: Machine, earlier: [TestId], victim: TestId) -> [TestId]? {
+  claim if machine.passes_after([], victim) { result is not none }
+
   var shadow = machine.fresh(), attempt = machine.probe(shadow, victim)
   if attempt.outcome is :passed { return earlier[..0] }
   for at, test in earlier {
@@ -70,22 +72,38 @@ pub type Cure {
   suspects: Set<TestId>,
 }
 
+// Whether the victim passes without the cure's tests, and fails if any one of them is put back.
+pub spec fn is_cure(machine: Machine, earlier: [TestId], cure: [TestId], victim: TestId) -> Bool {
+  machine.passes_after(remaining(earlier, cure), victim) and every at in 0..cure.size {
+    not machine.passes_after(remaining(earlier, cure.without(at)), victim)
+  }
+}
+
+spec fn remaining(earlier: [TestId], cure: [TestId]) -> [TestId] {
+  earlier.filter(test => not cure.has(test))
+}
+
 // The base has to be drawn from the earlier tests, and the victim has to pass after it.
 pub fn Cure.new(machine: Machine, earlier: [TestId], base: [TestId], victim: TestId) -> Cure {
+  claim is_cure(machine, earlier, result.tests, victim)
+
   var sieve = Sieve { machine, victim, shadow: machine.fresh() }
   sieve.sift(earlier, base)
 
   var uncounted = 0
   tests = shrink(sieve.suspects.keys(), edit uncounted, left_out => {
-    machine.passes(machine.after(leaving_out(earlier, left_out)), victim)
+    passes_without(machine, earlier, left_out, victim)
   })
 
+  if not passes_without(machine, earlier, tests, victim) { panic("a run is repeatable") }
   Cure { tests, earlier, base: Set.of(base), suspects: take sieve.suspects }
 }
 
-fn leaving_out(tests: [TestId], left_out: [TestId]) -> List<TestId> {
+fn passes_without(machine: Machine, earlier: [TestId], left_out: [TestId], victim: TestId) -> Bool {
+  claim result == machine.passes_after(remaining(earlier, left_out), victim)
+
   unwanted = Set.of(left_out)
-  tests.filter(test => not unwanted.has(test))
+  machine.passes(machine.after(earlier.filter(test => not unwanted.has(test))), victim)
 }
 
 // Returns earlier tests after which the victim fails, but passes without this test of the cure.

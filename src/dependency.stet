@@ -35,7 +35,7 @@ pub fn Dependency.is_met_in(self, shadow: Shadow, trace: Trace) -> Bool {
 }
 
 // Whether the run command would print this outcome last, if it were given this order.
-spec fn reproduces(machine: Machine, trial: Trial) -> Bool {
+pub spec fn reproduces(machine: Machine, trial: Trial) -> Bool {
   machine.outcomes(trial.order).last() == trial.outcome
 }
 
@@ -84,6 +84,8 @@ pub spec fn has_true_leak(machine: Machine, dependency: Dependency) -> Bool {
 }
 
 pub fn run_trial(machine: Machine, take order: List<TestId>) -> Trial {
+  claim result.order == old order and reproduces(machine, result)
+
   outcome = machine.outcomes(order).last() else panic("an order ends with its victim")
   Trial { order, outcome }
 }

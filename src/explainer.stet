@@ -1,8 +1,8 @@
 // Explains why a victim fails after the tests that really ran before it. None of them is repeated.
 import parallel
-import ./cure { Cure, passing_start }
-import ./dependency { Trial, run_trial }
-import ./finder { Verdict, find_for }
+import ./cure { Cure, is_cure, passing_start }
+import ./dependency { Trial, reproduces, run_trial }
+import ./finder { Verdict, find_for, is_true_of }
 import ./link { Link, find_link }
 import ./machine { Machine }
 import ./processor { Outcome }
@@ -26,12 +26,74 @@ pub type Diagnosis =
 pub data Explanation { outcome: Outcome, diagnosis: Diagnosis }
 
 pub fn explain(machine: Machine, earlier: [TestId], victim: TestId) -> Explanation {
+  claim result.outcome == machine.run_after(earlier, victim).outcome
+  claim (result.diagnosis is :healthy) == machine.passes_after(earlier, victim)
+  claim is_sound(machine, earlier, victim, result.diagnosis)
+
   outcome = machine.probe(machine.after(earlier), victim).outcome
   if outcome is :passed { return Explanation { outcome, diagnosis: :healthy } }
   Explanation { outcome, diagnosis: diagnose(machine, earlier, victim) }
 }
 
+spec fn is_sound(
+  machine: Machine,
+  earlier: [TestId],
+  victim: TestId,
+  diagnosis: Diagnosis,
+) -> Bool {
+  match diagnosis {
+    :healthy => true
+    :cured(reports) => is_cure(machine, earlier, reports.map(report => report.polluter), victim)
+      and every report in reports { holds(machine, victim, report) }
+    :uncured(verdict) => is_true_of(machine, victim, verdict) and verdict.alone is not :passed
+  }
+}
+
+spec fn holds(machine: Machine, victim: TestId, report: Pollution) -> Bool {
+  opaque
+
+  is_confirmed(machine, victim, report)
+    and needs_each_test(machine, victim, report)
+    and has_true_links(machine, report)
+}
+
+spec fn is_confirmed(machine: Machine, victim: TestId, report: Pollution) -> Bool {
+  Pollution { polluter, polluted, control, .. } = report
+  reproduces(machine, polluted)
+    and reproduces(machine, control)
+    and polluted.outcome is not :passed
+    and control.outcome is :passed
+    and polluted.order.last() == victim
+    and control.order == omit(polluted.order[..polluted.order.size - 1], polluter) + [victim]
+}
+
+// Whether, once any one test is left out, the order passes or its control fails.
+spec fn needs_each_test(machine: Machine, victim: TestId, report: Pollution) -> Bool {
+  Pollution { polluter, polluted, .. } = report
+  every at in 0..polluted.order.size - 1 {
+    rest = polluted.order[..polluted.order.size - 1].without(at)
+    machine.passes_after(rest, victim) or not machine.passes_after(omit(rest, polluter), victim)
+  }
+}
+
+spec fn has_true_links(machine: Machine, report: Pollution) -> Bool {
+  Pollution { polluter, polluted, control, cause, via } = report
+  cause.writer == polluter
+    and (cause.is_true_in(machine, polluted.order) or cause.is_true_in(machine, control.order))
+    and via.size == control.order.size - 1
+    and every at, link in via {
+      link.writer == control.order[at]
+        and (link.is_true_in(machine, polluted.order) or link.is_true_in(machine, control.order))
+    }
+}
+
+spec fn omit(tests: [TestId], polluter: TestId) -> [TestId] {
+  tests.filter(test => test != polluter)
+}
+
 fn diagnose(machine: Machine, earlier: [TestId], victim: TestId) -> Diagnosis {
+  claim result is not :healthy and is_sound(machine, earlier, victim, result)
+
   if passing_start(machine, earlier, victim) is some(start) {
     return :cured(pollutions(machine, earlier, start, victim))
   }
@@ -56,6 +118,9 @@ fn pollutions(
   base: [TestId],
   victim: TestId,
 ) -> List<Pollution> {
+  claim is_cure(machine, earlier, result.map(report => report.polluter), victim)
+  claim every report in result { holds(machine, victim, report) }
+
   cure = Cure.new(machine, earlier, base, victim)
   parallel.map(cure.tests, polluter => {
     shrink_and_confirm(machine, cure.evidence_against(polluter), polluter, victim)
@@ -64,6 +129,10 @@ fn pollutions(
 
 // Whether the victim fails after these tests, but passes if the polluter is left out.
 fn shows_pollution(machine: Machine, earlier: [TestId], polluter: TestId, victim: TestId) -> Bool {
+  claim result
+    == (not machine.passes_after(earlier, victim)
+      and machine.passes_after(omit(earlier, polluter), victim))
+
   earlier.has(polluter)
     and not machine.passes(machine.after(earlier), victim)
     and machine.passes(machine.after(earlier.filter(test => test != polluter)), victim)
@@ -75,17 +144,22 @@ fn shrink_and_confirm(
   polluter: TestId,
   victim: TestId,
 ) -> Pollution {
+  claim result.polluter == polluter and holds(machine, victim, result)
+
   // Shrinking is slower, and could stop at two tests that only undo each other.
   if shows_pollution(machine, [polluter], polluter, victim) { evidence = [polluter] }
   var uncounted = 0
   earlier =
     shrink(evidence, edit uncounted, order => { shows_pollution(machine, order, polluter, victim) })
 
+  spec needed = earlier
   others = earlier.filter(test => test != polluter)
   polluted = run_trial(machine, earlier + [victim])
   control = run_trial(machine, others + [victim])
   if polluted.outcome is :passed or control.outcome is not :passed { panic("a run is repeatable") }
 
+  prove polluted.order[..polluted.order.size - 1] == needed
+  prove others == omit(needed, polluter)
   cause = find_link(machine, polluted.order, control.order, polluter)
   via = others.map(test => find_link(machine, polluted.order, control.order, test))
   Pollution { polluter, polluted, control, cause, via }

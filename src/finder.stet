@@ -81,7 +81,7 @@ pub fn find_for(machine: Machine, victim: TestId) -> Verdict {
   verdict
 }
 
-spec fn is_true_of(machine: Machine, victim: TestId, verdict: Verdict) -> Bool {
+pub spec fn is_true_of(machine: Machine, victim: TestId, verdict: Verdict) -> Bool {
   verdict.alone == machine.run_after([], victim).outcome
     and (verdict.dependencies.is_empty() or verdict.unconfirmed is none)
     and all_hold(machine, victim, verdict.dependencies)

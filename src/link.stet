@@ -11,6 +11,33 @@ pub data Link { writer: TestId, reader: TestId, leak: Leak }
 // A place in an order.
 type Position = Size
 
+// Whether the test at `at` left the word with another value than it found, and the one at
+// `position` read that change, with the values and the lines that are stated.
+spec fn is_true_at(machine: Machine, order: [TestId], at: Int, position: Int, leak: Leak) -> Bool {
+  if not 0 <= at < position < order.size { return false }
+  written = machine.run_after(order[..at], order[at]).trace
+  seen = machine.run_after(order[..position], order[position]).trace
+  address = leak.address
+  leak.variable.address_in(seen) == address
+    and leak.before != leak.after
+    and machine.memory_after(order[..at]).value(machine.image, address) == leak.before
+    and written.touches.get(address)?.after == leak.after
+    and written.touches.get(address)?.written_at == leak.written_at
+    and machine.memory_after(order[..position]).last_changer(address) == order[at]
+    and seen.touches.get(address)?.before == leak.after
+    and seen.touches.get(address)?.read_at == leak.read_at
+}
+
+pub spec fn Link.is_true_in(self, machine: Machine, order: [TestId]) -> Bool {
+  opaque
+
+  any at, writer in order {
+    writer == @writer and any position, reader in order {
+      reader == @reader and is_true_at(machine, order, at, position, @leak)
+    }
+  }
+}
+
 // What became of one test's changes in one run, which ends with the victim.
 type Aftermath {
   machine: read Machine,
@@ -22,17 +49,58 @@ type Aftermath {
   suspects: List<Address>,          // The same changes, in the order of their last reads.
   victim_fails: Bool,
 }
+  claim @at < @order.size
+    and identical(@written, @machine.run_after(@order[..@at], @order[@at]).trace)
+  claim every address, position in @readers {
+    reads_change(@machine, @order, @at, position, address)
+  }
+
+spec fn reads_change(
+  machine: Machine,
+  order: [TestId],
+  at: Int,
+  position: Int,
+  address: Address,
+) -> Bool {
+  if not 0 <= at < position < order.size { return false }
+  written = machine.run_after(order[..at], order[at]).trace
+  change = written.touches.get(address) else return false
+  memory = machine.memory_after(order[..position])
+  address < written.heap_start <= memory.heap_end
+    and change.before == machine.memory_after(order[..at]).value(machine.image, address)
+    and change.before != change.after
+    and memory.value(machine.image, address) == change.after
+    and memory.last_changer(address) == order[at]
+}
 
 fn Aftermath.new(machine: Machine, order: [TestId], writer: TestId) -> Aftermath {
-  at = order.find(writer) else panic("the writer is in the order")
+  claim identical(result.machine, machine) and result.order == order and order[result.at] == writer
+
+  at = order.find_last_where(test => test == writer) else panic("the writer is in the order")
   start = machine.after(order[..at])
   var shadow = copy start, readers = Map<Address, Position>(), reads = List<Address>()
   written = machine.run(edit shadow, writer).trace
+  changes = written.touches.filter((address, touch) => {
+    address < written.heap_start and touch.after != touch.before
+  })
+
   var victim_fails = false
   for position in at + 1..order.size {
+    invariant identical(shadow, machine.memory_after(order[..position]))
+    invariant written.heap_start <= shadow.heap_end
+    invariant every address, change in changes {
+      if shadow.last_changer(address) == writer {
+        shadow.value(machine.image, address) == change.after
+      }
+    }
+
+    invariant every address, reader in readers { reads_change(machine, order, at, reader, address) }
+
     run = machine.probe(shadow, order[position])
     for address, touch in run.trace.touches {
-      if touch.read_at is none or address >= written.heap_start { continue }
+      invariant every word, reader in readers { reads_change(machine, order, at, reader, word) }
+
+      if touch.read_at is none or not changes.has(address) { continue }
       if shadow.last_changer(address) != writer { continue }
       reads.push(address)
       if position == order.size - 1 or not readers.has(address) { readers[address] = position }
@@ -62,6 +130,8 @@ fn Aftermath.decider(self) -> Address? { @experiment().decider(@suspects) }
 fn Aftermath.contributor(self) -> Address? { @experiment().contributor(@suspects) }
 
 fn Aftermath.link(self, address: Address) -> Link {
+  claim result.writer == @order[@at] and result.is_true_in(@machine, @order)
+
   position = @readers[address]
   seen = @machine.probe(@machine.after(@order[..position]), @order[position]).trace
   change = @written.touches[address]
@@ -74,12 +144,16 @@ fn Aftermath.link(self, address: Address) -> Link {
     read_at: seen.touches[address].read_at else panic("each suspect was read"),
   }
 
+  prove is_true_at(@machine, @order, @at, position, leak)
   Link { writer: @order[@at], reader: @order[position], leak }
 }
 
 // The victim has to fail in the order and pass in the control, and the writer has to be needed for
 // that. So its changes decide the result of at least one of them.
 pub fn find_link(machine: Machine, order: [TestId], control: [TestId], writer: TestId) -> Link {
+  claim result.writer == writer
+  claim result.is_true_in(machine, order) or result.is_true_in(machine, control)
+
   failing = Aftermath.new(machine, order, writer)
   if failing.decider() is some(word) { return failing.link(word) }
   if not control.has(writer) {
