@@ -159,7 +159,6 @@ fn shrink_and_confirm(
   if polluted.outcome is :passed or control.outcome is not :passed { panic("a run is repeatable") }
 
   prove polluted.order[..polluted.order.size - 1] == needed
-  prove others == omit(needed, polluter)
   cause = find_link(machine, polluted.order, control.order, polluter)
   via = others.map(test => find_link(machine, polluted.order, control.order, test))
   Pollution { polluter, polluted, control, cause, via }

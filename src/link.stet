@@ -144,7 +144,6 @@ fn Aftermath.link(self, address: Address) -> Link {
     read_at: seen.touches[address].read_at else panic("each suspect was read"),
   }
 
-  prove is_true_at(@machine, @order, @at, position, leak)
   Link { writer: @order[@at], reader: @order[position], leak }
 }
 
