@@ -26,8 +26,51 @@ For a long order, give `--order FILE` in place of the tests, with white space be
 
 `find --unconfirmed` also lists the tests that read a leftover but kept their result.
 
-The exit code is 1 if `find` confirms a dependency or a test fails in `run`, 2 for a bad command line,
-order or suite, 3 if output was lost, and otherwise 0.
+The exit code is 1 if `find` confirms a dependency, a test fails in `run` or the victim fails in
+`explain`. It's 2 for a bad command line, order or suite, 3 if output was lost, and otherwise 0.
+
+## Explaining a failure
+
+`find` tries orders of its own. To learn why a test failed in the order that it really ran in, give
+`explain` that victim and then the order, as for `run`. It has to have the victim, and no test twice.
+
+    tmp/pollution explain examples/shop.suite retries_by_default
+    tmp/pollution explain --order shuffled.txt cache.suite reads_cache
+
+It prints the victim's outcome, which is all if it passes. Otherwise it goes on:
+
+    reads_cache fails at line 24: 1 == 0 is false
+
+    confirmed: warms_cache pollutes reads_cache
+      variable: cache, changed from 0 to 1 at line 18, read at line 22
+      via:      sets_mode: mode, changed from 0 to 1 at line 10, read at line 17 by warms_cache
+      order:    sets_mode warms_cache reads_cache
+                -> reads_cache fails at line 24: 1 == 0 is false
+      control:  sets_mode reads_cache
+                -> reads_cache passes
+
+    cure: leave out warms_cache
+
+Without the cure's tests the victim passes in your order, and with any one put back it fails. Each of
+them gets a report, whose short order is drawn from yours. A `via:` line shows why another test is
+needed there: a change that it left, and a read of it in the order or else in the control. The reader
+is the victim, unless the line ends with "by".
+
+There's a cure just when the victim would pass alone, or straight after some start of your order, or
+in one of its "needs" orders from `find` whose tests all ran before it in that sequence. Otherwise
+you get its "needs" reports, or else its `alone:` line.
+
+On four cores, an order of 100,000 small tests that share a counter, with 30 polluters, takes 1 to
+3 s. These shapes are slower:
+- The cure is large. Each of its tests takes a few runs of the order, so 1,000 polluters among 100,000
+  tests take 10 to 15 s, and 5,000 among 10,000 take 5 s.
+- Many more tests would fail the victim, but others clean up after them. If a third of those 100,000
+  do, that takes 5 s, or 14 s if each test also changes a global of its own.
+- The reports' orders are long. That's cubic: 1,000 tests that drain a pool of 500 take 9 s.
+- The victim fails alone, is slow, and shares a word such as a counter with the rest. It's then run
+  after each test until it passes. One that spins for 1,000,000 steps takes 26 s after 5,000 tests.
+- The victim passes after no start of the order. The whole suite is then searched as by `find`, but for
+  that victim only, so it's slow if the victim needs a long order.
 
 ## Writing a suite
 
@@ -74,7 +117,7 @@ A test also fails if it mixes up numbers and pointers, uses a block that's freed
 for a block of no words, divides by 0, pops an empty stack or runs out of steps. Each instruction is a
 step, and so are `end` and each word allocated. The limit can be up to 1,000,000,000.
 
-## How it searches
+## How `find` searches
 
 1. Each test runs alone. If one changes a word that another reads, that pair is worth trying, and one
    run settles all the suspects that leave the victim the same values. This finds every dependency
@@ -106,7 +149,7 @@ These shapes are slower:
 
 ## What's proved, and what's only tested
 
-Proved of what the search returns, for any suite on which it finishes:
+Proved of what `find`'s search returns, for any suite on which it finishes:
 - Each test gets one verdict, with its outcome alone, and it's the victim of each dependency there.
 - Every dependency has two orders that differ only by the polluter, in which the victim passes once
   and fails once, with the outcomes that `run` works out for those orders. This holds because both
@@ -120,6 +163,18 @@ Proved of what the search returns, for any suite on which it finishes:
   with a panic, and that it never does is only tested.
 
 All of that holds for reports from step 3 too, but which tests get one there is only tested.
+
+Proved of what `explain` works out, for any order on which it finishes:
+- The victim's outcome is the one that it has in that order, and there's more just when it fails.
+- The victim passes without the cure's tests, which is checked by a run on every call. It fails if any
+  one of them is put back.
+- Each of those tests has a report, whose control is its order without that test. The victim fails in
+  one and passes in the other, with the outcomes that `run` works out. This holds because both are
+  run for each report. Without any one of the other tests, the order passes or the control fails.
+- The polluter and each of those other tests has a line. It names a word that the test left with
+  another value than it found, and a later read of that change, in the order or in the control. The
+  name follows pointers that the reader read, and the values and lines are the ones noted in that run.
+- A victim that gets no cure fails alone, and its "needs" reports hold as `find`'s do.
 
 Proved of the machine:
 - To a running test, memory acts as one flat array: a load gives the last value stored. Of the words
@@ -144,7 +199,12 @@ limits. What's printed is compared with a second, plain machine that runs a suit
   last (src/timeline.stet) is compared with whole runs.
 - The wording and order of the reports, the `unconfirmed:` and `alone:` lines, and the counts of tests
   and dependencies. A few such suites go through the whole command, for its exit codes.
+- That `explain` gives a cure in each case that's listed above and no other, and otherwise prints just
+  what `find` does about the victim. That its cure and its orders are drawn from the given order, in
+  sequence, with the polluter just before a victim that passes alone. Which word and which read each
+  line names, and all of its wording.
 
-Random line ends check that a lone CR is refused. Examples check the other errors for a bad suite, the
-count of suggested orders, and when a victim of a pair gets a longer order too. That the search as a
-whole neither crashes nor hangs is only tested, on damaged, random and large suites.
+Random line ends check that a lone CR is refused. Examples check the other errors for a bad suite or
+order, the count of suggested orders, and when a victim of a pair gets a longer order too. That the
+search as a whole neither crashes nor hangs is only tested, on damaged, random and large suites, and
+for `explain` on random and large ones.
