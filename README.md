@@ -60,7 +60,7 @@ There's a cure just when the victim would pass alone, or straight after some sta
 in one of its "needs" orders from `find` whose tests all ran before it in that sequence. Otherwise
 you get its "needs" reports, or else its `alone:` line.
 
-On four cores, an order of 100,000 small tests that share a counter, with 30 polluters, takes 1 to
+On four cores, an order of 100,000 small tests that share a counter, with 30 polluters, takes under
 3 s. These shapes are slower:
 - The cure is large. Each of its tests takes a few runs of the order, so 1,000 polluters among 100,000
   tests take 10 to 15 s, and 5,000 among 10,000 take 5 s.
