@@ -1,9 +1,10 @@
 # Notes
 
 ## Open questions about the spec
-- **In `explain`, is a line's word chosen before its read?** We say yes. A word that removes the
-  problem is named even if only the control reads it, and the order reads some other change of that
-  test's. If the order reads that same word, its read is shown, though it may be a harmless one.
+- **What should `find --grouped` do when a polluter's victims disturb each other?** One may put the
+  variable back, so that the next passes in the order, or pollute the next in the control. Merging
+  them all would then break rule 1, 2 or 4. We merge those that one order does show, and the others
+  keep their own reports. They don't get a second merged one.
 
 ## Rules that must always hold
 1. A dependency is called confirmed only when two actual runs give the victim different results.
@@ -11,15 +12,18 @@
 3. A test that restores a value before finishing isn't blamed for changing it, on any line.
 4. The variable that's named is one that the polluter left changed, and that the victim then read. In
    `explain`, the reader may be another later test, and the same goes for the test on a `via:` line.
+   In a merged report, the victim that a line names reads the word in the merged order.
 5. No victim is missed whose result changes after one other test, or when the whole suite runs
    forward or backward. Nor is one whose result changes when it's moved to the end of the suite,
    forward or backward, unless it's of the two kinds that README.md says are passed over.
 6. A printed order is short: without any one of its other tests, the problem goes away. In a
    "pollutes" report from `explain`, the problem is that the order fails and its control passes.
+   A merged order is short if it has just the polluter and its victims.
 7. No suite can crash or hang the finder. A test that misbehaves just fails. (A suite can still need
    more memory than the computer has, which ends the program with 102.)
 8. A cure works: in the given order without its tests, the victim passes, and with any one put back,
    it fails.
+9. With `--grouped`, each dependency that `find` reports is shown exactly once, and no other is.
 
 ## Other rules
 - A result is passing or failing. A test that fails in two orders, for two different reasons, is
@@ -64,6 +68,16 @@
 - A line ends at LF or CR LF. Any other CR makes the suite a bad one, even in a comment or at the end
   of the file. The message gives the line of the first, counted by LF.
 
+## Other rules of `find --grouped`
+- A merged report's outcomes, and the lines of its reads, are from its own order. So a victim may fail
+  there in another way than it does straight after the polluter.
+- Each victim keeps the variable of its own report, under the same name.
+- Victims join in the suite's order. One is left out if it would pass in the order or fail in the
+  control. One whose `variable:` line would be printed is also left out if it wouldn't read that
+  word, or if earlier victims have erased the change, by giving the word the control's value.
+- If any is left out, the merge is tried again without the victims that pollute a later one or erase
+  its variable's change. That's used if it has more victims. A still larger merge may exist.
+
 ## Other rules of `explain`
 - A cure is given just when the victim would pass alone, or straight after some start of the order,
   or in one of its "needs" orders from `find` whose tests all ran before it in that sequence. A start
@@ -74,6 +88,9 @@
 - A `variable:` or `via:` line names a word that removes the problem if it alone is put back as its
   test ends. The last 32 changed words that the order reads are tried, and then the control's. If
   there's none, the word is chosen as in `find`, from the run whose result the test changes.
+- A line's word is chosen before its read. A word that removes the problem is named even if only the
+  control reads it, and the order reads some other change of that test's. If the order reads that
+  same word, its read is shown, though it may be a harmless one.
 - The line's read is from the order if that reads the change, and otherwise from the control. It's
   the victim's if that run has one, or else the first. The values and the name are from that run too.
 - A heap word is the same word in both runs if one test allocated it, at the same place among the
