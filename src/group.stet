@@ -1,0 +1,76 @@
+// Merges the reports in which one test pollutes others single-handed.
+//
+// Each victim was confirmed by itself, but in one order they can disturb each other. So the merged
+// order and its control are both run, and a victim that they don't show keeps its own report.
+import parallel
+import ./dependency { Dependency, Leak }
+import ./finder { Verdict }
+import ./machine { Machine, Run }
+import ./processor { Outcome }
+import ./shadow { Trace, Word }
+import ./suite { TestId }
+import ./variable { Variable }
+
+// A victim that passes in its group's control, and has this outcome in its order.
+pub data Member {
+  victim: TestId,
+  outcome: Outcome,
+  leak: Leak?,  // This is none if an earlier member has the same variable.
+}
+
+pub data Group { polluter: TestId, members: List<Member> }
+
+pub fn Group.victims(self) -> List<TestId> { @members.map(member => member.victim) }
+
+// Returns the groups by their polluters' places in the suite.
+pub fn find_groups(machine: Machine, verdicts: [Verdict]) -> List<Group> {
+  var pairs_by_polluter = List.filled(verdicts.size, List<Dependency>())
+  for verdict in verdicts {
+    for dependency in verdict.dependencies {
+      if dependency.polluted.order.size == 2 and dependency.polluted.outcome is not :passed {
+        pairs_by_polluter[dependency.polluter].push(dependency)
+      }
+    }
+  }
+
+  groups = parallel.filled_by(verdicts.size, polluter => {
+    merge(machine, polluter, pairs_by_polluter[polluter])
+  })
+
+  groups.filter(group => group.members.size >= 2)
+}
+
+// Takes each victim that the order and the control show, after those that have been taken so far.
+fn merge(machine: Machine, polluter: TestId, pairs: [Dependency]) -> Group {
+  if pairs.size < 2 { return Group { polluter, members: [] } }
+  var polluted = machine.after([polluter]), control = machine.fresh()
+  var members = List<Member>(), named = Set<Variable>()
+  for pair in pairs {
+    victim = pair.victim
+    Run { outcome, trace } = machine.probe(polluted, victim)
+    control_run = machine.probe(control, victim)
+    if outcome is :passed or control_run.outcome is not :passed { continue }
+
+    // The polluter runs alike in all of its pairs, so a name always stands for the same change.
+    var leak: Leak? = none
+    if not named.has(pair.leak.variable) {
+      leak = as_read_in(trace, pair.leak, control.value(machine.image, pair.leak.address))
+      if leak is none { continue }
+      named.add(pair.leak.variable)
+    }
+
+    members.push(Member { victim, outcome, leak })
+    polluted.record(machine.image, victim, trace)
+    control.record(machine.image, victim, control_run.trace)
+  }
+
+  Group { polluter, members }
+}
+
+// Returns the leak with the line at which this trace read it. Earlier victims may have built on the
+// change, as on a counter, but if they gave the word the control's value, nothing of it was read.
+fn as_read_in(trace: Trace, leak: Leak, in_control: Word) -> Leak? {
+  touch = try trace.touches.get(leak.address)
+  if touch.before != leak.after and touch.before == in_control { return none }
+  Leak { ..leak, read_at: try touch.read_at }
+}
