@@ -111,7 +111,7 @@ fn Case.check(self, output: Str, edit tally: Tally) {
 // Explains each test of a shuffled suite.
 fn check_explanations(text: Str, seed: u64, edit tally: Tally) {
   (machine, reference) = (Machine.boot(assemble(text)), Reference.new(text))
-  findings = report.findings_text(machine, find(machine), false)
+  findings = report.findings_text(machine, find(machine), [], false)
   var rng = random.new(~seed), order = machine.all_tests()
   rng.shuffle(edit order)
   for at, victim in order {

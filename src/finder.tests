@@ -177,7 +177,7 @@ test "it agrees on enough suites to meet every kind of dependency many times" {
 // Any text is either refused or searched to the end, and nothing on the way may panic.
 fn search_and_report(text: Str) -> Bool {
   machine = Machine.boot(assemble(text)) catch _ { return false }
-  report.findings_text(machine, find(machine), true).ends_with("confirmed\n")
+  report.findings_text(machine, find(machine), [], true).ends_with("confirmed\n")
 }
 
 const shop: [u8] = embed "../examples/shop.suite"

@@ -27,9 +27,7 @@ pub fn find_groups(machine: Machine, verdicts: [Verdict]) -> List<Group> {
   var pairs_by_polluter = List.filled(verdicts.size, List<Dependency>())
   for verdict in verdicts {
     for dependency in verdict.dependencies {
-      if dependency.polluted.order.size == 2 and dependency.polluted.outcome is not :passed {
-        pairs_by_polluter[dependency.polluter].push(dependency)
-      }
+      if is_polluted_pair(dependency) { pairs_by_polluter[dependency.polluter].push(dependency) }
     }
   }
 
@@ -38,6 +36,25 @@ pub fn find_groups(machine: Machine, verdicts: [Verdict]) -> List<Group> {
   })
 
   groups.filter(group => group.members.size >= 2)
+}
+
+// Returns the dependencies that no group shows, in the verdicts' sequence.
+pub fn unmerged(verdicts: [Verdict], groups: [Group]) -> List<Dependency> {
+  var merged = Set<(TestId, TestId)>()
+  for group in groups {
+    for member in group.members { merged.add((group.polluter, member.victim)) }
+  }
+
+  var dependencies = verdicts.flat_map(verdict => verdict.dependencies)
+  dependencies.retain(dependency => {
+    not (is_polluted_pair(dependency) and merged.has((dependency.polluter, dependency.victim)))
+  })
+
+  dependencies
+}
+
+fn is_polluted_pair(dependency: Dependency) -> Bool {
+  dependency.polluted.order.size == 2 and dependency.polluted.outcome is not :passed
 }
 
 // Takes each victim that the order and the control show, after those that have been taken so far.

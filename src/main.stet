@@ -6,6 +6,7 @@ import unicode
 import ./assembler { assemble }
 import ./explainer
 import ./finder
+import ./group { Group, find_groups }
 import ./machine { Machine, SetupFailed }
 import ./report
 import ./suite { TestId }
@@ -21,6 +22,7 @@ type Command =
   | explain(suite: cli.File, victim: Text, tests: List<Text>, OrderOptions)
 
 data FindOptions {
+  grouped: Bool,      // show each polluter's victims in one report, with one order
   unconfirmed: Bool,  // also list the tests that read a leftover, but kept their result
 }
 
@@ -55,7 +57,8 @@ fn print(output: Str) {
 
 fn find(machine: Machine, options: FindOptions) -> u8 {
   verdicts = finder.find(machine)
-  print(report.findings_text(machine, verdicts, options.unconfirmed))
+  groups: List<Group> = if options.grouped { find_groups(machine, verdicts) } else { [] }
+  print(report.findings_text(machine, verdicts, groups, options.unconfirmed))
   if verdicts.all(verdict => verdict.dependencies.is_empty()) { 0 } else { 1 }
 }
 

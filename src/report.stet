@@ -2,6 +2,7 @@
 import ./dependency { Dependency, Leak, Trial }
 import ./explainer { Explanation, Pollution }
 import ./finder { Verdict }
+import ./group { Group, unmerged }
 import ./link { Link }
 import ./machine { Machine }
 import ./processor { Fault, Outcome }
@@ -58,19 +59,29 @@ fn variable_text(machine: Machine, variable: Variable) -> Text {
   if variable.is_header { "the block at {route}" } else { route }
 }
 
-fn leak_text(machine: Machine, leak: Leak) -> Text {
+fn change_text(machine: Machine, leak: Leak) -> Text {
   name = variable_text(machine, leak.variable)
-  if leak.variable.is_header {
-    return "{name}, freed at line {leak.written_at}, used at line {leak.read_at}"
-  }
-
+  if leak.variable.is_header { return "{name}, freed at line {leak.written_at}" }
   change = "from {word_text(leak.before)} to {word_text(leak.after)}"
-  "{name}, changed {change} at line {leak.written_at}, read at line {leak.read_at}"
+  "{name}, changed {change} at line {leak.written_at}"
+}
+
+fn leak_text(machine: Machine, leak: Leak) -> Text {
+  verb = if leak.variable.is_header { "used" } else { "read" }
+  "{change_text(machine, leak)}, {verb} at line {leak.read_at}"
+}
+
+fn add_order(edit output: Text, machine: Machine, label: Str, order: [TestId]) {
+  output.add("  {label.pad_end(10)}{order.map(test => machine.name(test)).join(" ")}\n")
+}
+
+fn add_outcome(edit output: Text, machine: Machine, victim: TestId, outcome: Outcome) {
+  output.add("            -> {outcome_text(machine, victim, outcome)}\n")
 }
 
 fn add_trial(edit output: Text, machine: Machine, label: Str, victim: TestId, trial: Trial) {
-  output.add("  {label.pad_end(10)}{trial.order.map(test => machine.name(test)).join(" ")}\n")
-  output.add("            -> {outcome_text(machine, victim, trial.outcome)}\n")
+  add_order(edit output, machine, label, trial.order)
+  add_outcome(edit output, machine, victim, trial.outcome)
 }
 
 fn add_dependency(edit output: Text, machine: Machine, dependency: Dependency) {
@@ -86,6 +97,27 @@ fn add_dependency(edit output: Text, machine: Machine, dependency: Dependency) {
   add_trial(edit output, machine, "control:", dependency.victim, dependency.control)
 }
 
+fn add_group(edit output: Text, machine: Machine, group: Group) {
+  (polluter, victims) = (machine.name(group.polluter), group.victims())
+  output.add("confirmed: {polluter} pollutes {victims.size.with_noun("test")}\n")
+
+  // Two variables look the same if their routes only differ in the part that's hidden.
+  var printed = Set<Text>()
+  for member in group.members {
+    if member.leak is some(leak) and printed.add(change_text(machine, leak)) {
+      output.add("  variable: {leak_text(machine, leak)} by {machine.name(member.victim)}\n")
+    }
+  }
+
+  add_order(edit output, machine, "order:", [group.polluter] + victims)
+  for member in group.members {
+    add_outcome(edit output, machine, member.victim, member.outcome)
+  }
+
+  add_order(edit output, machine, "control:", victims)
+  for victim in victims { add_outcome(edit output, machine, victim, :passed) }
+}
+
 fn alone_line(machine: Machine, test: TestId, verdict: Verdict) -> Text {
   "alone: {outcome_text(machine, test, verdict.alone)}\n"
 }
@@ -96,13 +128,21 @@ fn leftover_text(machine: Machine, reader: TestId, leftover: LeftoverRead) -> Te
   "{machine.name(reader)} reads {name} at line {leftover.line}, left changed by {source}"
 }
 
-pub fn findings_text(machine: Machine, verdicts: [Verdict], lists_unconfirmed: Bool) -> Text {
+pub fn findings_text(
+  machine: Machine,
+  verdicts: [Verdict],
+  groups: [Group],
+  lists_unconfirmed: Bool,
+) -> Text {
   var output = ""
-  for verdict in verdicts {
-    for dependency in verdict.dependencies {
-      add_dependency(edit output, machine, dependency)
-      output.add("\n")
-    }
+  for group in groups {
+    add_group(edit output, machine, group)
+    output.add("\n")
+  }
+
+  for dependency in unmerged(verdicts, groups) {
+    add_dependency(edit output, machine, dependency)
+    output.add("\n")
   }
 
   for test, verdict in verdicts {

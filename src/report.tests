@@ -129,7 +129,7 @@ data Findings { reports: List<Report>, remarks: List<Text>, found_last: Int }
 fn check_find(text: Str) -> Findings {
   (machine, reference) = (Machine.boot(assemble(text)), Reference.new(text))
   verdicts = find(machine)
-  output = findings_text(machine, verdicts, true)
+  output = findings_text(machine, verdicts, [], true)
   var paragraphs = output.split_text("\n\n").list()
   ending = paragraphs.pop() else panic("a split has at least one part")
   reports = paragraphs.map(paragraph => check_report(reference, paragraph))
@@ -139,7 +139,7 @@ fn check_find(text: Str) -> Findings {
   summary = after_label(ending, remarks.map(remark => "{remark}\n").join(""))
   expect summary.lines().size == 1 and summary.starts_with("{reference.tests.size} tests, ")
   expect summary.ends_with(" {reports.size.with_noun("dependency", "dependencies")} confirmed\n")
-  expect findings_text(machine, verdicts, false).lines()
+  expect findings_text(machine, verdicts, [], false).lines()
     == output.lines().filter(line => not line.starts_with("unconfirmed: "))
   Findings { reports, remarks, found_last }
 }
