@@ -7,7 +7,7 @@ import ./dependency { Dependency, Leak }
 import ./finder { Verdict }
 import ./machine { Machine, Run }
 import ./processor { Outcome }
-import ./shadow { Trace, Word }
+import ./shadow { Address, Trace, Word }
 import ./suite { TestId }
 import ./variable { Variable }
 
@@ -32,7 +32,7 @@ pub fn find_groups(machine: Machine, verdicts: [Verdict]) -> List<Group> {
   }
 
   groups = parallel.filled_by(verdicts.size, polluter => {
-    merge(machine, polluter, pairs_by_polluter[polluter])
+    merge_most(machine, verdicts, polluter, pairs_by_polluter[polluter])
   })
 
   groups.filter(group => group.members.size >= 2)
@@ -57,9 +57,51 @@ fn is_polluted_pair(dependency: Dependency) -> Bool {
   dependency.polluted.order.size == 2 and dependency.polluted.outcome is not :passed
 }
 
+// One early victim that tidies up can keep hundreds out, so this also tries without the likes of
+// it.
+fn merge_most(
+  machine: Machine,
+  verdicts: [Verdict],
+  polluter: TestId,
+  pairs: [Dependency],
+) -> Group {
+  if pairs.size < 2 { return Group { polluter, members: [] } }
+  first = merge(machine, polluter, pairs)
+  if first.members.size == pairs.size { return first }
+  second = merge(machine, polluter, without_meddlers(machine, verdicts, pairs))
+  if second.members.size > first.members.size { second } else { first }
+}
+
+// Leaves out each victim that pollutes a later one that's kept, or erases the change that it reads.
+fn without_meddlers(
+  machine: Machine,
+  verdicts: [Verdict],
+  pairs: [Dependency],
+) -> List<Dependency> {
+  var meddlers = Set<TestId>(), later_polluters = Set<TestId>(), later_words = Set<Address>()
+  for pair in reverse pairs {
+    if later_polluters.has(pair.victim) or erases_any(machine, pair, later_words) {
+      meddlers.add(pair.victim)
+      continue
+    }
+
+    later_words.add(pair.leak.address)
+    for dependency in verdicts[pair.victim].dependencies {
+      if is_polluted_pair(dependency) { later_polluters.add(dependency.polluter) }
+    }
+  }
+
+  pairs.filter(pair => not meddlers.has(pair.victim))
+}
+
+// Whether the victim leaves one of the words with the same value in its order as in its control.
+fn erases_any(machine: Machine, pair: Dependency, words: Set<Address>) -> Bool {
+  (polluted, control) = (machine.after(pair.polluted.order), machine.after(pair.control.order))
+  words.any(word => polluted.value(machine.image, word) == control.value(machine.image, word))
+}
+
 // Takes each victim that the order and the control show, after those that have been taken so far.
 fn merge(machine: Machine, polluter: TestId, pairs: [Dependency]) -> Group {
-  if pairs.size < 2 { return Group { polluter, members: [] } }
   var polluted = machine.after([polluter]), control = machine.fresh()
   var members = List<Member>(), named = Set<Variable>()
   for pair in pairs {

@@ -5,11 +5,12 @@ import ./report { outcome_text }
 // The polluter takes up lines 4 to 7.
 const start = "global x; global y; global lock; test p; store x, 10; store y, 10; end"
 
-// Describes each victim that's merged, with the line of its read if it names a variable.
+// Describes each victim in p's group, with the line of its read if it names a variable.
 fn merged(tests: Str) -> List<Text> {
   machine = boot("{start}\n{tests}")
-  members = find_groups(machine, find(machine)).flat_map(group => group.members)
-  members.map(member => {
+  groups = find_groups(machine, find(machine))
+  group = groups.first_where(it => machine.name(it.polluter) == "p") else return []
+  group.members.map(member => {
     outcome = outcome_text(machine, member.victim, member.outcome)
     if member.leak is some(leak) { "{outcome}, read at {leak.read_at}" } else { outcome }
   })
@@ -94,4 +95,23 @@ test "a change that an earlier victim has erased isn't named" {
     test b; load r0, y; expect r0 < 10; load r0, lock; expect r0 == 0; end
     """)
     == []
+}
+
+test "a victim that would keep several later ones out is left out itself, unless it's last" {
+  ending = each(
+    "store x, 0; expect r0 == 0",
+    "store x, -1; expect r0 == 0",
+    "expect r0 == 0; store lock, 1",
+  )
+  checks = "load r0, x; expect r0 < 10; load r0, lock; expect r0 == 0"
+  expect merged("""
+    test a; {checks}; end
+    test b; load r0, x; {ending}; end
+    test c; load r0, y; expect r0 == 0; end
+    test d; {checks}; end
+    test e; {checks}; end
+    test f; load r0, x; {ending}; end
+    """)
+      .map(line => line[..1])
+    == ["a", "c", "d", "e", "f"]
 }
