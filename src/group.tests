@@ -1,6 +1,8 @@
 import ./finder { find }
-import ./helpers { boot }
-import ./report { outcome_text }
+import ./helpers { after_label, boot }
+import ./random_suites { crowded_suite, random_suite }
+import ./reference { Reference, words_of }
+import ./report { findings_text, outcome_text }
 
 // The polluter takes up lines 4 to 7.
 const start = "global x; global y; global lock; test p; store x, 10; store y, 10; end"
@@ -114,4 +116,93 @@ test "a victim that would keep several later ones out is left out itself, unless
     """)
       .map(line => line[..1])
     == ["a", "c", "d", "e", "f"]
+}
+
+// The rest of this file works out what --grouped should print, from what's printed without it and
+// from runs of the reference machine.
+
+// A "pollutes" report with an order of two tests. `change` is its variable, less the read's line.
+data Pair { text: Text, polluter: Text, victim: Text, change: Text }
+
+fn Pair.parse(text: Str) -> Pair? {
+  lines = text.lines()
+  if not lines[0].contains(" pollutes ") { return none }
+  [polluter, victim] = words_of(after_label(lines[2], "  order:")) else return none
+  Pair { text, polluter, victim, change: after_label(lines[1], "  variable: ").cut_last(' ').0 }
+}
+
+// Returns the merged report as the ticket describes it, or none if it wouldn't be true.
+fn merged_text(reference: Reference, pairs: [Pair]) -> Text? {
+  control: List<Text> = pairs.map(pair => pair.victim)
+  order = [pairs[0].polluter] + control
+  var variables = "", failures = "", passes = ""
+  for at, pair in pairs {
+    if reference.passes(order[..at + 2]) or not reference.passes(control[..at + 1]) { return none }
+    failures.add("\n            -> {reference.outcome(order[..at + 2])}")
+    passes.add("\n            -> {reference.outcome(control[..at + 1])}")
+    if pairs[..at].any(earlier => earlier.change == pair.change) { continue }
+    seen = try reference.merged_read(order[..at + 2], pair.change.cut(',').0)
+    if seen.is_erased { return none }
+    variables.add("\n  variable: {pair.change} {seen.line} by {pair.victim}")
+  }
+
+  "confirmed: {order[0]} pollutes {control.size} tests{variables}"
+    + "\n  order:    {order.join(" ")}{failures}\n  control:  {control.join(" ")}{passes}"
+}
+
+// How many of a polluter's pairs were merged. `more` is more than taking them in turn would give.
+type Merged = nothing | part | more | whole
+
+// Checks all that --grouped prints, and says what became of each polluter that has several pairs.
+fn check_grouped(text: Str) -> List<Merged> {
+  (machine, reference) = (boot(text), Reference.new(text))
+  verdicts = find(machine)
+  groups = find_groups(machine, verdicts)
+  plain = findings_text(machine, verdicts, [], true)
+  var rest: List<Text> = plain.split_text("\n\n").map(paragraph => copy paragraph)
+  all_pairs = rest.filter_map(paragraph => Pair.parse(paragraph))
+  var reports = List<Text>(), kinds = List<Merged>()
+  for test, polluter in reference.tests {
+    pairs = all_pairs.filter(pair => pair.polluter == polluter)
+    if pairs.size < 2 { continue }
+    var taken = List<Pair>()
+    for pair in pairs {
+      if merged_text(reference, taken + [pair]) is not none { taken.push(pair) }
+    }
+
+    // The program may choose other victims, but only to merge more of them.
+    victims = groups.filter(group => group.polluter == test).flat_map(group => group.victims())
+    is_more = victims.size > taken.size
+    if is_more {
+      taken = pairs.filter(pair => victims.any(id => machine.name(id) == pair.victim))
+    }
+
+    if taken.size < 2 {
+      kinds.push(:nothing)
+      continue
+    }
+
+    reports.push(merged_text(reference, taken) else panic("the merged report isn't true"))
+    rest.retain(paragraph => not taken.any(pair => pair.text == paragraph))
+    kinds.push(if is_more { :more } else if taken.size < pairs.size { :part } else { :whole })
+  }
+
+  expect findings_text(machine, verdicts, groups, true) == (reports + rest).join("\n\n")
+  kinds
+}
+
+test "each dependency is shown once, and merged reports are true of the reference" (seed: u64) {
+  _ = check_grouped(random_suite(seed))
+  _ = check_grouped(crowded_suite(seed))
+}
+
+test "merged reports agree on enough suites to meet every kind many times" {
+  set_time_limit(120s)
+  var kinds = List<Merged>()
+  for seed in u64(0)..2000 {
+    kinds.append(check_grouped(random_suite(seed, max_tests: 10)))
+    kinds.append(check_grouped(crowded_suite(seed)))
+  }
+
+  expect Merged.all.filter(kind => kinds.count(it => it == kind) < 100) == []
 }

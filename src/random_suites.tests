@@ -193,3 +193,30 @@ pub fn session_suite(seed: u64) -> Text {
 
   text.replace(";", "\n")
 }
+
+const victim_phrases: List<Text> = [
+  "load r0, N; expect r0 < 7",
+  "load r0, N; expect r0 < 7",
+  "load r0, N; expect r0 < 7; load r0, M; expect r0 != 5",
+  "load r0, N; store N, K; expect r0 < 7",
+  "load r0, N; store M, K; expect r0 < 7",
+  "load r0, N; expect r0 < 7; store M, 7",
+  "load r0, N; add r0, r0, 2; store N, r0; expect r0 < 7",
+  "load r0, M; store M, 5; load r1, N; expect r1 < 7; store M, r0",
+  "load r0, M; expect r0 != 5; load r0, N; expect r0 < 7",
+  "load r0, M; if r0 != 5 goto L; load r0, N; L:; load r0, N; expect r0 < 7",
+]
+
+// A suite in which a few tests pollute most of the others, and those often disturb each other.
+pub fn crowded_suite(seed: u64) -> Text {
+  var rng = random.new(seed), text = "limit 90; {shared_part}\n"
+  numbers = List.filled_by(3, _ => pick(edit rng, number_places))
+  victims = Vocabulary { numbers, pointers: pointer_places, phrases: victim_phrases }
+  polluters = Vocabulary { ..victims, phrases: ["store N, 7; store M, 8"] }
+  for test in 0..4 + rng.below(6) {
+    vocabulary = if rng.below(4) == 0 { polluters } else { victims }
+    text.add("test t{test}; {random_phrase(edit rng, vocabulary, "l")}end\n")
+  }
+
+  text.replace(";", "\n")
+}

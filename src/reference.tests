@@ -183,6 +183,21 @@ pub fn Reference.first_leftover(self, order: [Text]) -> Text? {
   none
 }
 
+// How the last test of a merged order reads the word that has this name when it runs straight after
+// the polluter. The change is erased if the word has the control's value and not the polluter's.
+pub data MergedRead { line: Size, is_erased: Bool }
+
+pub fn Reference.merged_read(self, order: [Text], name: Str) -> MergedRead? {
+  pair = @run([order[0], order[order.size - 1]])
+  cells = pair.reads.keys()
+  cell = cells.first_where(it => pair.name(it) == name) else panic("the pair's report names it")
+  line = try @run(order).reads.get(cell)
+  found = @after(order[..order.size - 1]).cells[cell]
+  is_erased = found == @after(order[1..order.size - 1]).cells[cell]
+    and found != @after(order[..1]).cells[cell]
+  MergedRead { line, is_erased }
+}
+
 // Identifies a cell in any run. A block that a test made is known by that test, and by the number
 // of words that it had made before.
 type CellKey = fresh(Cell) | made(by: Text, offset: Int)
