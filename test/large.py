@@ -182,6 +182,43 @@ def thirty_polluters_are_explained_quickly():
     assert explain_quickly(words, broken, expects_session) == places
 
 
+def group_quickly(polluters, victims):
+    """Searches 100,000 tests that share a counter, and returns the headings of the reports.
+
+    The arguments are what else the first tests and the last ones do.
+    """
+    bodies = polluters + [""] * (100_000 - len(polluters) - len(victims)) + victims
+    with open("large.suite", "w") as file:
+        tests = "".join(f"test t{n};call bump;{body};end;" for n, body in enumerate(bodies))
+        file.write(f"{COUNTER}global g;{tests}".replace(";", "\n"))
+
+    grouping, running = cpu_seconds("find", "--grouped"), cpu_seconds("run")
+    assert grouping < 2 + 30 * running, f"find took {grouping:.1f} s, and run {running:.1f} s"
+    found = pollution("find", "--grouped", "large.suite")
+    assert found.returncode == 1
+    for trial in re.split("  order:|  control:", found.stdout.split("\n\n")[0])[1:]:
+        order, *outcomes = trial.strip().split("\n            -> ")
+        write_order(order.split())
+        replayed = pollution("run", "large.suite", "--order", "large.order").stdout.splitlines()
+        assert replayed[-len(outcomes):] == outcomes
+
+    return re.findall("^confirmed: (.*)$", found.stdout, re.MULTILINE)
+
+
+def many_victims_are_merged_quickly():
+    polluters = [f"store g, {n + 1}" for n in range(30)]
+    victim, tidy = "load r0, g;expect r0 == 0", "load r0, g;store g, 0;expect r0 == 0"
+    headings = group_quickly(polluters, [victim] * 300)
+    assert headings == [f"t{n} pollutes 300 tests" for n in range(30)]
+
+    headings = group_quickly(polluters, [tidy] + [victim] * 299)
+    assert headings[:30] == [f"t{n} pollutes 299 tests" for n in range(30)]
+    assert headings[30:] == [f"t{n} pollutes t99700" for n in range(30)]
+
+    headings = group_quickly(polluters[:1], [tidy, victim] * 49_999)
+    assert headings[0] == "t0 pollutes 49,999 tests" and len(headings) == 50_000
+
+
 many_tests_need_few_orders()
 a_shared_counter_does_not_hide_a_chain()
 a_pool_runs_out()
@@ -193,3 +230,4 @@ many_victims_inside_a_chain_are_cheap()
 a_counter_with_just_enough_room_is_cheap()
 many_tests_that_would_break_themselves_are_cheap()
 thirty_polluters_are_explained_quickly()
+many_victims_are_merged_quickly()
