@@ -22,13 +22,76 @@ pub data Group { polluter: TestId, members: List<Member> }
 
 pub fn Group.victims(self) -> List<TestId> { @members.map(member => member.victim) }
 
+spec fn victims_of(members: [Member]) -> [TestId] { members.map(member => member.victim) }
+
+// Whether each victim fails in the merged order as stated, and passes in the control.
+spec fn all_hold(machine: Machine, polluter: TestId, members: [Member]) -> Bool {
+  every at, member in members { holds(machine, polluter, victims_of(members[..at]), member) }
+}
+
+spec fn holds(machine: Machine, polluter: TestId, earlier: [TestId], member: Member) -> Bool {
+  run = machine.run_after([polluter] + earlier, member.victim)
+  run.outcome == member.outcome
+    and member.outcome is not :passed
+    and machine.passes_after(earlier, member.victim)
+    and if member.leak is some(leak) {
+      run.trace.touches.get(leak.address)?.read_at == leak.read_at
+    }
+}
+
+// Whether the member has this dependency's victim and its variable, but for the line of the read.
+spec fn Member.stands_for(self, dependency: Dependency) -> Bool {
+  dependency.victim == @victim
+    and if @leak is some(leak) { leak == Leak { ..dependency.leak, read_at: leak.read_at } }
+}
+
+spec fn is_pair_of(polluter: TestId, dependency: Dependency) -> Bool {
+  dependency.polluter == polluter
+    and dependency.polluted.order.size == 2
+    and dependency.polluted.outcome is not :passed
+}
+
+// Whether each member stands for one of the pairs, and no victim has more members than pairs.
+spec fn is_drawn_from(members: [Member], pairs: [Dependency]) -> Bool {
+  (every member in members {
+    any pair in pairs { member.stands_for(pair) }
+  })
+    and every victim: TestId {
+      members.count(it => it.victim == victim) <= pairs.count(it => it.victim == victim)
+    }
+}
+
+spec fn Group.has(self, polluter: TestId, victim: TestId) -> Bool {
+  @polluter == polluter and any member in @members { member.victim == victim }
+}
+
+spec fn is_merged(groups: [Group], dependency: Dependency) -> Bool {
+  Dependency { polluter, victim, .. } = dependency
+  is_pair_of(polluter, dependency) and any group in groups { group.has(polluter, victim) }
+}
+
 // Returns the groups by their polluters' places in the suite.
 pub fn find_groups(machine: Machine, verdicts: [Verdict]) -> List<Group> {
+  claim every group in result {
+    group.members.size >= 2 and all_hold(machine, group.polluter, group.members)
+  }
+
+  // No dependency is made up, or merged twice.
+  claim every group in result {
+    pairs = all_dependencies(verdicts).filter(it => is_pair_of(group.polluter, it))
+    is_drawn_from(group.members, pairs)
+  }
+
+  claim every at in 1..result.size { result[at - 1].polluter < result[at].polluter }
+
+  dependencies = all_dependencies(verdicts)
   var pairs_by_polluter = List.filled(verdicts.size, List<Dependency>())
-  for verdict in verdicts {
-    for dependency in verdict.dependencies {
-      if is_polluted_pair(dependency) { pairs_by_polluter[dependency.polluter].push(dependency) }
+  for at, dependency in dependencies {
+    invariant every polluter, pairs in pairs_by_polluter {
+      pairs == dependencies[..at].filter(it => is_pair_of(polluter, it))
     }
+
+    if is_polluted_pair(dependency) { pairs_by_polluter[dependency.polluter].push(dependency) }
   }
 
   groups = parallel.filled_by(verdicts.size, polluter => {
@@ -40,17 +103,24 @@ pub fn find_groups(machine: Machine, verdicts: [Verdict]) -> List<Group> {
 
 // Returns the dependencies that no group shows, in the verdicts' sequence.
 pub fn unmerged(verdicts: [Verdict], groups: [Group]) -> List<Dependency> {
+  claim result == all_dependencies(verdicts).filter(it => not is_merged(groups, it))
+
   var merged = Set<(TestId, TestId)>()
-  for group in groups {
-    for member in group.members { merged.add((group.polluter, member.victim)) }
+  for at, group in groups {
+    invariant every polluter: TestId, victim: TestId {
+      merged.has((polluter, victim)) == any done in groups[..at] { done.has(polluter, victim) }
+    }
+
+    merged.extend(group.members.map(member => (group.polluter, member.victim)))
   }
 
-  var dependencies = verdicts.flat_map(verdict => verdict.dependencies)
-  dependencies.retain(dependency => {
-    not (is_polluted_pair(dependency) and merged.has((dependency.polluter, dependency.victim)))
-  })
-
+  var dependencies = all_dependencies(verdicts)
+  dependencies.retain(it => not (is_polluted_pair(it) and merged.has((it.polluter, it.victim))))
   dependencies
+}
+
+fn all_dependencies(verdicts: [Verdict]) -> List<Dependency> {
+  verdicts.flat_map(verdict => verdict.dependencies)
 }
 
 fn is_polluted_pair(dependency: Dependency) -> Bool {
@@ -65,6 +135,9 @@ fn merge_most(
   polluter: TestId,
   pairs: [Dependency],
 ) -> Group {
+  claim result.polluter == polluter and all_hold(machine, polluter, result.members)
+  claim is_drawn_from(result.members, pairs)
+
   if pairs.size < 2 { return Group { polluter, members: [] } }
   first = merge(machine, polluter, pairs)
   if first.members.size == pairs.size { return first }
@@ -102,9 +175,16 @@ fn erases_any(machine: Machine, pair: Dependency, words: Set<Address>) -> Bool {
 
 // Takes each victim that the order and the control show, after those that have been taken so far.
 fn merge(machine: Machine, polluter: TestId, pairs: [Dependency]) -> Group {
+  claim result.polluter == polluter and all_hold(machine, polluter, result.members)
+  claim is_drawn_from(result.members, pairs)
+
   var polluted = machine.after([polluter]), control = machine.fresh()
   var members = List<Member>(), named = Set<Variable>()
-  for pair in pairs {
+  for at, pair in pairs {
+    invariant is_drawn_from(members, pairs[..at])
+    invariant identical(polluted, machine.memory_after([polluter] + victims_of(members)))
+    invariant identical(control, machine.memory_after(victims_of(members)))
+
     victim = pair.victim
     Run { outcome, trace } = machine.probe(polluted, victim)
     control_run = machine.probe(control, victim)
