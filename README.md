@@ -29,6 +29,28 @@ For a long order, give `--order FILE` in place of the tests, with white space be
 The exit code is 1 if `find` confirms a dependency, a test fails in `run` or the victim fails in
 `explain`. It's 2 for a bad command line, order or suite, 3 if output was lost, and otherwise 0.
 
+## Showing a polluter's victims together
+
+`find --grouped` merges the "pollutes" reports that have the same polluter and an order of two tests,
+so that there's one order to hand to `run`:
+
+    confirmed: fails_fast pollutes 2 tests
+      variable: retries, changed from 3 to 0 at line 3, read at line 6 by uploads
+      order:    fails_fast uploads downloads
+                -> uploads fails at line 7: 0 == 3 is false
+                -> downloads fails at line 11: 0 > 0 is false
+      control:  uploads downloads
+                -> uploads passes
+                -> downloads passes
+
+The victims are in the suite's order, and each variable is shown once, with its first victim. Merged
+reports come first. The other reports, the last lines and the exit code are as without the option.
+
+Victims can disturb each other, as when one puts the variable back or pollutes the next. Then only
+those that one order does show are merged, and the rest keep their own reports. NOTES.md has the rule.
+
+On four cores, 100,000 small tests with 30 polluters of the same 300 victims take under a second.
+
 ## Explaining a failure
 
 `find` tries orders of its own. To learn why a test failed in the order that it really ran in, give
@@ -164,6 +186,16 @@ Proved of what `find`'s search returns, for any suite on which it finishes:
 
 All of that holds for reports from step 3 too, but which tests get one there is only tested.
 
+Proved of what `--grouped` makes of those dependencies:
+- Each is either merged or keeps its own report, and never both. None is merged twice or made up, and
+  only "pollutes" reports with an order of two tests are merged.
+- A polluter has at most one merged report, with two victims or more. Each fails in its order and
+  passes in its control, with the outcomes that `run` works out. This holds because both are run.
+- A variable that's named is the one from its victim's own report, and that victim reads the word in
+  the merged order, at the line that's stated.
+
+Merging nothing would meet all of that. Which reports are merged is only tested.
+
 Proved of what `explain` works out, for any order on which it finishes:
 - The victim's outcome is the one that it has in that order, and there's more just when it fails.
 - The victim passes without the cure's tests, which is checked by a run on every call. It fails if any
@@ -199,6 +231,9 @@ limits. What's printed is compared with a second, plain machine that runs a suit
   last (src/timeline.stet) is compared with whole runs.
 - The wording and order of the reports, the `unconfirmed:` and `alone:` lines, and the counts of tests
   and dependencies. A few such suites go through the whole command, for its exit codes.
+- That `--grouped` merges all of a polluter's victims if one order shows them all, and otherwise at
+  least as many as taking them in turn would. Their sequence, which of them get a `variable:` line,
+  and all of its wording.
 - That `explain` gives a cure in each case that's listed above and no other, and otherwise prints just
   what `find` does about the victim. That its cure and its orders are drawn from the given order, in
   sequence, with the polluter just before a victim that passes alone. Which word and which read each
@@ -207,4 +242,4 @@ limits. What's printed is compared with a second, plain machine that runs a suit
 Random line ends check that a lone CR is refused. Examples check the other errors for a bad suite or
 order, the count of suggested orders, and when a victim of a pair gets a longer order too. That the
 search as a whole neither crashes nor hangs is only tested, on damaged, random and large suites, and
-for `explain` on random and large ones.
+for `explain` and `--grouped` on random and large ones.

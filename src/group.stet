@@ -127,8 +127,7 @@ fn is_polluted_pair(dependency: Dependency) -> Bool {
   dependency.polluted.order.size == 2 and dependency.polluted.outcome is not :passed
 }
 
-// One early victim that tidies up can keep hundreds out, so this also tries without the likes of
-// it.
+// One early victim that tidies up can keep hundreds out, so this also tries without any such.
 fn merge_most(
   machine: Machine,
   verdicts: [Verdict],
