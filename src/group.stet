@@ -78,13 +78,13 @@ pub fn find_groups(machine: Machine, verdicts: [Verdict]) -> List<Group> {
 
   // No dependency is made up, or merged twice.
   claim every group in result {
-    pairs = all_dependencies(verdicts).filter(it => is_pair_of(group.polluter, it))
-    is_drawn_from(group.members, pairs)
+    reported = verdicts.flat_map(verdict => verdict.dependencies)
+    is_drawn_from(group.members, reported.filter(it => is_pair_of(group.polluter, it)))
   }
 
   claim every at in 1..result.size { result[at - 1].polluter < result[at].polluter }
 
-  dependencies = all_dependencies(verdicts)
+  dependencies = verdicts.flat_map(verdict => verdict.dependencies)
   var pairs_by_polluter = List.filled(verdicts.size, List<Dependency>())
   for at, dependency in dependencies {
     invariant every polluter, pairs in pairs_by_polluter {
@@ -101,9 +101,11 @@ pub fn find_groups(machine: Machine, verdicts: [Verdict]) -> List<Group> {
   groups.filter(group => group.members.size >= 2)
 }
 
-// Returns the dependencies that no group shows, in the verdicts' sequence.
-pub fn unmerged(verdicts: [Verdict], groups: [Group]) -> List<Dependency> {
-  claim result == all_dependencies(verdicts).filter(it => not is_merged(groups, it))
+// Returns the polluter and the victim of each dependency that a group shows.
+pub fn merged_pairs(groups: [Group]) -> Set<(TestId, TestId)> {
+  claim every dependency: Dependency {
+    keeps_own_report(dependency, result) == not is_merged(groups, dependency)
+  }
 
   var merged = Set<(TestId, TestId)>()
   for at, group in groups {
@@ -114,13 +116,11 @@ pub fn unmerged(verdicts: [Verdict], groups: [Group]) -> List<Dependency> {
     merged.extend(group.members.map(member => (group.polluter, member.victim)))
   }
 
-  var dependencies = all_dependencies(verdicts)
-  dependencies.retain(it => not (is_polluted_pair(it) and merged.has((it.polluter, it.victim))))
-  dependencies
+  merged
 }
 
-fn all_dependencies(verdicts: [Verdict]) -> List<Dependency> {
-  verdicts.flat_map(verdict => verdict.dependencies)
+pub fn keeps_own_report(dependency: Dependency, merged: Set<(TestId, TestId)>) -> Bool {
+  not (is_polluted_pair(dependency) and merged.has((dependency.polluter, dependency.victim)))
 }
 
 fn is_polluted_pair(dependency: Dependency) -> Bool {

@@ -2,7 +2,7 @@
 import ./dependency { Dependency, Leak, Trial }
 import ./explainer { Explanation, Pollution }
 import ./finder { Verdict }
-import ./group { Group, unmerged }
+import ./group { Group, keeps_own_report, merged_pairs }
 import ./link { Link }
 import ./machine { Machine }
 import ./processor { Fault, Outcome }
@@ -140,9 +140,13 @@ pub fn findings_text(
     output.add("\n")
   }
 
-  for dependency in unmerged(verdicts, groups) {
-    add_dependency(edit output, machine, dependency)
-    output.add("\n")
+  merged = merged_pairs(groups)
+  for verdict in verdicts {
+    for dependency in verdict.dependencies {
+      if not keeps_own_report(dependency, merged) { continue }
+      add_dependency(edit output, machine, dependency)
+      output.add("\n")
+    }
   }
 
   for test, verdict in verdicts {
