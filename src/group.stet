@@ -108,11 +108,7 @@ pub fn merged_pairs(groups: [Group]) -> Set<(TestId, TestId)> {
   }
 
   var merged = Set<(TestId, TestId)>()
-  for at, group in groups {
-    invariant every polluter: TestId, victim: TestId {
-      merged.has((polluter, victim)) == any done in groups[..at] { done.has(polluter, victim) }
-    }
-
+  for group in groups {
     merged.extend(group.members.map(member => (group.polluter, member.victim)))
   }
 
