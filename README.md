@@ -172,13 +172,13 @@ These shapes are slower:
 ## What's proved, and what's only tested
 
 Proved of what `find`'s search returns, for any suite on which it finishes:
-- Each test gets one verdict, with its outcome alone, and it's the victim of each dependency there.
+- Every test is run alone, and its outcome there is the one that `run` works out.
 - Every dependency has two orders that differ only by the polluter, in which the victim passes once
   and fails once, with the outcomes that `run` works out for those orders. This holds because both
   are run for each dependency.
 - The variable is a word that the polluter left with another value than it found, so a test that
-  restores a value isn't blamed for it. The victim then read that word, the name follows pointers
-  that the victim read, and the two values and two lines are the ones noted in those runs.
+  restores a value isn't blamed for it. The victim then read that change. The values and lines are
+  from the reported order, and a name such as `config[0]` follows pointers that the victim read.
 - Without any one of the other tests in a reported order, the victim has the result that it has alone.
 - A test whose result changes when the whole suite runs forward or backward gets a report, though
   not always of each cause, or of the one in that run. If the search couldn't make one it would stop
@@ -192,20 +192,21 @@ Proved of what `--grouped` makes of those dependencies:
 - A polluter has at most one merged report, with two victims or more. Each fails in its order and
   passes in its control, with the outcomes that `run` works out. This holds because both are run.
 - A variable that's named is the one from its victim's own report, and that victim reads the word in
-  the merged order, at the line that's stated.
+  the merged order, at the line that's stated. An earlier victim may have changed the word again,
+  so the value that's read needn't be the one that's shown, or be why the victim fails there.
 
 Merging nothing would meet all of that. Which reports are merged is only tested.
 
 Proved of what `explain` works out, for any order on which it finishes:
-- The victim's outcome is the one that it has in that order, and there's more just when it fails.
+- The victim's outcome is the one that it has in that order. A cure is looked for just when it fails.
 - The victim passes without the cure's tests, which is checked by a run on every call. It fails if any
   one of them is put back.
 - Each of those tests has a report, whose control is its order without that test. The victim fails in
-  one and passes in the other, with the outcomes that `run` works out. This holds because both are
-  run for each report. Without any one of the other tests, the order passes or the control fails.
-- The polluter and each of those other tests has a line. It names a word that the test left with
-  another value than it found, and a later read of that change, in the order or in the control. The
-  name follows pointers that the reader read, and the values and lines are the ones noted in that run.
+  the order and passes in the control, with the outcomes that `run` works out. This holds because
+  both are run. Without any one of the order's other tests, that's no longer so.
+- The polluter has a `variable:` line, and each of those other tests a `via:` line. It names a word
+  that the test left with another value than it found, and a later read of that change, in the order
+  or in the control. The name, values and line numbers are from that run.
 - A victim that gets no cure fails alone, and its "needs" reports hold as `find`'s do.
 
 Proved of the machine:
@@ -216,9 +217,10 @@ Proved of the machine:
   that those lead to. The shadow table blames it for exactly the words whose values then differ.
 - A test's instructions always come to an end.
 
-The proofs start from an assembled suite whose setup has run, and stop before anything is turned into
-text. They don't say what an instruction does, so an order is proved to reproduce on this program's
-own machine, and only tested to do so on the one that's described above.
+The proofs start once the suite and any order have been read and the setup has run. They stop before
+anything is turned into text or an exit code. They don't say what an instruction does, so an order is
+proved to reproduce on this program's own machine, and only tested to do so on the one that's
+described above.
 
 Only tested, on thousands of random suites with nested and cyclic blocks, loops, recursion and step
 limits. What's printed is compared with a second, plain machine that runs a suite from its text
@@ -231,9 +233,10 @@ limits. What's printed is compared with a second, plain machine that runs a suit
   last (src/timeline.stet) is compared with whole runs.
 - The wording and order of the reports, the `unconfirmed:` and `alone:` lines, and the counts of tests
   and dependencies. A few such suites go through the whole command, for its exit codes.
-- That `--grouped` merges all of a polluter's victims if one order shows them all, and otherwise at
-  least as many as taking them in turn would. Their sequence, which of them get a `variable:` line,
-  and all of its wording.
+- That `--grouped` merges all of a polluter's victims if they all fail in one order and pass in its
+  control, and each variable to be named is still changed and is read there. Otherwise, that it merges
+  at least as many as taking them in turn would. Their sequence, which of them get a `variable:`
+  line, and all of its wording.
 - That `explain` gives a cure in each case that's listed above and no other, and otherwise prints just
   what `find` does about the victim. That its cure and its orders are drawn from the given order, in
   sequence, with the polluter just before a victim that passes alone. Which word and which read each
