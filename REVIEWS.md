@@ -77,3 +77,90 @@ Two more slow shapes aren't listed, and may be the price of rules 1 and 5:
 - The ticket's 100,000 tests, with 30 polluters of 300 victims, take 63 s if the victims fail by
   spinning on a lock until the default step limit.
 - If 40,000 tests each write their own word of a table, and one test checks them all, `find` takes 50 s.
+
+## 2027-01-08, a second review, at 5a5cd08
+
+**Tried.** I looked where the first review didn't: at how short an order is, at the word that
+`explain` names, and at edits that no test can see. 66,000 random suites with linked, shared and freed
+blocks went through `find`, and 139,000 of their shuffled failures through `explain`. None crashed,
+no test was blamed for a value that it set and put back, and an unused `alloc` changed nothing but
+addresses and the count of orders. I didn't compare these with another machine. By hand I tried
+counters that wrap, memory at high step limits, odd command lines, tests named like commands, and
+other encodings. Times are on four cores, and `;` is a line break, as above.
+
+### Bugs
+
+**1. With a counter that wraps, the "short" order can be the whole suite, and takes minutes.** Each
+test takes the next of ten slots, and the victim fails on the last slot. This writes the suite:
+
+    n = 999
+    print("""global slot;func log;load r0, slot;add r0, r0, 1;rem r0, r0, 10
+    store slot, r0;end""".replace(";", "\n"))
+    for i in range(n): print(f"test t{i}\ncall log\nend")
+    print("test v\nload r0, slot\nexpect r0 < 9\nend")
+
+Any nine tests and then `v` show the problem, so the order should have about ten. SPEC.md promises a
+short order, and README.md gives `explain` under 3 s for 100,000 small tests that share a counter.
+
+| n | Command | Tests in the printed order | Time |
+|-|-|-|-|
+| 999 | `find` | all 1,000 | 0.2 s |
+| 999 | `explain SUITE v` | 250, with 248 `via:` lines | under 0.1 s |
+| 39,999 | `find` | all 40,000 | 216 s |
+| 99,989 | `explain SUITE v` | no answer | stopped after 9 minutes |
+| 99,999 | `explain SUITE v` | 10, which is right | 0.2 s |
+
+It depends on n, but isn't rare. Of 40 failing sizes from 2,000 to 10,000, `find` printed over 1,000
+tests for 28, or for 6 with just three slots. These orders meet rule 6 and its claim, since no single
+test can be dropped. README.md lists long orders as slow, but this suite doesn't need one.
+
+**2. Private scratch blocks of different sizes make `find` take minutes on a clean suite.**
+
+    n, sizes = 100000, 400
+    print("""global cache;func get;load r0, cache;if r0 != 0 goto hit
+    alloc r0, 1;store cache, r0;hit:;end""".replace(";", "\n"))
+    for i in range(n): print(f"test t{i}\nalloc r1, {1 + i % sizes}\ncall get\nfree r1\nend")
+
+Each test frees its scratch block and leaves the same one-word cache, so no test can tell their
+leftovers apart. README.md gives "under a second, even if they all share a counter or a cache", and
+its slow shape is for tests of which few "leave memory alike". `find` took 0.3 s with one size and 5 s
+with 300. With 400 I stopped it after 4 minutes. With 1,000 I stopped it after 400 s, where `run`
+takes 0.1 s.
+
+**3. A `via:` line names a harmless counter, and the real leak appears nowhere.**
+
+    global mode; global cache; global opened; global closed
+    func io; load r0, opened; add r0, r0, 1; store opened, r0
+    load r1, closed; add r1, r1, 1; store closed, r1; expect r0 == r1; end
+    test sets_mode; store mode, 1; call io; end
+    test warms_cache; load r2, mode; call io; store cache, r2; end
+    test v; load r0, cache; expect r0 == 0; end
+
+This is README.md's chain, with a helper that checks that each open was closed. `sets_mode` is needed
+only because it leaks `mode`, and README.md says that a `via:` line shows why a test is needed. But
+`explain SUITE v` never names `mode`, and prints:
+
+    via:      sets_mode: closed, changed from 0 to 1 at line 11, read at line 9 by warms_cache
+
+The two counters are equal after every test in every order, so they never fail one. The line meets
+the letter of NOTES.md, but only as putting back `closed` alone gives `warms_cache` a new failure that
+no real run has. The ticket for `explain` (41c9d60) says "not a harmless counter". With that helper
+in the order `login logout v`, the line for `login` also names `closed`, where `find` names `session`.
+
+### For the owner to decide
+
+- **One test can take far more than the "about 8 GB" in NOTES.md.** At a tenth of the highest limit,
+  a test that keeps adding to a global linked list took 3.8 GB in `run`. At a hundredth it took 0.4 GB
+  there, and 1 GB in `find`. That points to 40 and 100 GB at the highest, which I didn't run.
+- **Freed blocks still take memory.** If each of 100,000 tests frees a shared fixture of 256 words and
+  fills a new one, `run` takes 1.3 GB and `find` 4.7 GB, though only one fixture is ever reachable.
+- **`explain` can offer only an `alone:` line when leaving out one test would cure the victim.** `v`
+  needs `login`, which needs `opens`, and which an earlier `breaks` spoils. If the suite is `opens
+  breaks login v`, there's no cure, though `opens login v` passes. README.md's three cases allow that.
+- **A merged report can name a variable that's the same in its order and its control.** `p` sets `mode`
+  and `x` to 1. `a` sets `mode` and `buffer` to 1, and checks `x`. `b` checks that `mode` equals
+  `buffer`, and then `x`. The report names `mode` "by b", though `b` reads 1 from it in both runs.
+- **If `--order` is given twice, the first file is ignored without a word,** so a run can exit with 0
+  and leave out its polluter.
+- **A comment runs on past U+2028, U+0085 or a form feed,** and hides the instruction after it, as it
+  once did past a lone CR. Some editors show those as line breaks.
