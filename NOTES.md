@@ -1,10 +1,7 @@
 # Notes
 
 ## Open questions about the spec
-- **What should `find --grouped` do when a polluter's victims disturb each other?** One may put the
-  variable back, so that the next passes in the order, or pollute the next in the control. Merging
-  them all would then break rule 1, 2 or 4. We merge those that one order does show, and the others
-  keep their own reports. They don't get a second merged one.
+None.
 
 ## Rules that must always hold
 1. A dependency is called confirmed only when two actual runs give the victim different results.
@@ -77,6 +74,8 @@
   word, or if earlier victims have erased the change, by giving the word the control's value.
 - If any is left out, the merge is tried again without the victims that pollute a later one or erase
   its variable's change. That's used if it has more victims. A still larger merge may exist.
+- Victims that disturb each other, and so are left out, keep their own reports. They don't get a
+  second merged one.
 
 ## Other rules of `explain`
 - A cure is given just when the victim would pass alone, or straight after some start of the order,
