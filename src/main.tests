@@ -409,6 +409,37 @@ test "an order file has to be readable, name tests and be the only order" with s
   })
 }
 
+test "one byte order mark at the very start of an order file is ignored" with scenarios {
+  with_tool(() => {
+    write_suite("s", "global x; test p; store x, 1; end; test v; load r0, x; expect r0 == 0; end")
+    write_file("order", "\u{feff}v\r\np\r\n")
+    expect run_command("run --order order s") == CommandResult { stdout: "v passes\np passes\n" }
+
+    write_file("order", "\u{feff}p\r\nv\r\n")
+    expect run_command("explain --order order s v") == CommandResult {
+      exit_code: 1,
+      stdout: """
+        v fails at line 7: 1 == 0 is false
+
+        confirmed: p pollutes v
+          variable: x, changed from 0 to 1 at line 3, read at line 6
+          order:    p v
+                    -> v fails at line 7: 1 == 0 is false
+          control:  v
+                    -> v passes
+
+        cure: leave out p
+
+        """,
+    }
+
+    write_file("order", "\u{feff}")
+    expect run_command("run --order order s") == refused("order: it names no tests")
+    write_file("order", each("\u{feff}\u{feff}v", " \u{feff}v", "p\n\u{feff}v"))
+    expect run_command("run --order order s") == refused("there's no test named \u{feff}v")
+  })
+}
+
 const mail = """
   global requests; global retries = 3; global offline; global strict
   func count_request; load r15, requests; add r15, r15, 1; store requests, r15; end
