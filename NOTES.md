@@ -96,3 +96,4 @@ None.
   words that it allocated.
 - A block that a test allocated isn't named as its change, but the word that leads to the block is.
 - The names in an `--order` file are separated by any of Unicode's white space. It has no comments.
+  One byte order mark is ignored, at the very start of the file.

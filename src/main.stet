@@ -12,6 +12,8 @@ import ./report
 import ./suite { TestId }
 import ./tokens { SyntaxError }
 
+const byte_order_mark = "\u{feff}"
+
 // Finds tests that depend on memory left behind by other tests.
 type Command =
   // report each dependency, with an order that shows it
@@ -70,7 +72,7 @@ fn given_names(take tests: List<Text>, options: OrderOptions) -> List<Text> {
   }
 
   text = read_text(file)
-  names: List<Text> = unicode.words(text).map(name => copy name)
+  names: List<Text> = unicode.words(text.trim_prefix(byte_order_mark)).map(name => copy name)
   if names.is_empty() { fail Failure.bad_input("{file.text()}: it names no tests") }
   names
 }
