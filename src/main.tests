@@ -903,6 +903,116 @@ test "variables that look the same share a line of a merged report" with scenari
   })
 }
 
+test "a victim isn't merged once another has given its word a new block" with scenarios {
+  with_tool(() => {
+    write_suite(
+      "s",
+      """
+        global x; global config
+        setup;   alloc r0, 1;   store config, r0; end
+        test p;   alloc r9, 1;   store config, 0;   store x, 1; end
+        test a;   alloc r1, 1;   store config, r1;   load r0, x;   expect r0 == 0; end
+        test b;   load r0, config;   load r1, r0[0];   load r0, x;   expect r0 == 0; end
+        """,
+    )
+    expect run_command("find --grouped s") == CommandResult {
+      exit_code: 1,
+      stdout: """
+        confirmed: p pollutes a
+          variable: x, changed from 0 to 1 at line 10, read at line 15
+          order:    p a
+                    -> a fails at line 16: 1 == 0 is false
+          control:  a
+                    -> a passes
+
+        confirmed: p pollutes b
+          variable: config, changed from pointer@2 to 0 at line 9, read at line 19
+          order:    p b
+                    -> b fails at line 20: 0 isn't a pointer
+          control:  b
+                    -> b passes
+
+        3 tests, 7 suggested orders tried, 2 dependencies confirmed
+
+        """,
+    }
+  })
+}
+
+test "the merge is tried again without a victim that does so" with scenarios {
+  with_tool(() => {
+    write_suite(
+      "s",
+      """
+        global config
+        setup;   alloc r0, 1;   store config, r0; end
+        test p;   alloc r9, 1;   store config, 0; end
+        test a;   load r0, config;   alloc r1, 1;   store config, r1;   free r0; end
+        test b;   load r0, config;   load r1, r0[0]; end
+        test c;   load r0, config;   load r1, r0[0]; end
+        """,
+    )
+    expect run_command("find --grouped s") == CommandResult {
+      exit_code: 1,
+      stdout: """
+        confirmed: p pollutes 2 tests
+          variable: config, changed from pointer@1 to 0 at line 8, read at line 17 by b
+          order:    p b c
+                    -> b fails at line 18: 0 isn't a pointer
+                    -> c fails at line 22: 0 isn't a pointer
+          control:  b c
+                    -> b passes
+                    -> c passes
+
+        confirmed: p pollutes a
+          variable: config, changed from pointer@1 to 0 at line 8, read at line 11
+          order:    p a
+                    -> a fails at line 14: 0 isn't a pointer
+          control:  a
+                    -> a passes
+
+        4 tests, 5 suggested orders tried, 3 dependencies confirmed
+
+        """,
+    }
+  })
+}
+
+test "a victim isn't merged if it would read another value than the polluter's" with scenarios {
+  with_tool(() => {
+    write_suite(
+      "s",
+      """
+        global x; global mode
+        test p;   store x, 1;   store mode, 1; end
+        test a;   load r1, mode;   store mode, 2;   load r0, x;   expect r0 == 0;   store mode, r1; end
+        test b;   load r0, mode;   expect r0 == 0; end
+        """,
+    )
+    expect run_command("find --grouped s") == CommandResult {
+      exit_code: 1,
+      stdout: """
+        confirmed: p pollutes a
+          variable: x, changed from 0 to 1 at line 4, read at line 10
+          order:    p a
+                    -> a fails at line 11: 1 == 0 is false
+          control:  a
+                    -> a passes
+
+        confirmed: p pollutes b
+          variable: mode, changed from 0 to 1 at line 5, read at line 15
+          order:    p b
+                    -> b fails at line 16: 1 == 0 is false
+          control:  b
+                    -> b passes
+
+        3 tests, 6 suggested orders tried, 2 dependencies confirmed
+
+        """,
+    }
+  })
+}
+
 test "only find takes --grouped" with scenarios {
   with_tool(() => {
     refusal = run_command(each("run --grouped shop", "explain --grouped shop logs_in"))
