@@ -36,6 +36,7 @@ spec fn holds(machine: Machine, polluter: TestId, earlier: [TestId], member: Mem
     and machine.passes_after(earlier, member.victim)
     and if member.leak is some(leak) {
       run.trace.touches.get(leak.address)?.read_at == leak.read_at
+        and run.trace.touches.get(leak.address)?.before == leak.after
     }
 }
 

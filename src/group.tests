@@ -1,6 +1,7 @@
+import random
 import ./finder { find }
 import ./helpers { after_label, boot }
-import ./random_suites { crowded_suite, random_suite }
+import ./random_suites { crowded_suite, random_suite, replacing_suite }
 import ./reference { Reference, words_of }
 import ./report { findings_text, outcome_text }
 
@@ -131,6 +132,8 @@ fn Pair.parse(text: Str) -> Pair? {
   Pair { text, polluter, victim, change: after_label(lines[1], "  variable: ").cut_last(' ').0 }
 }
 
+fn Pair.name(self) -> Str { @change.cut(',').0 }
+
 // Returns the merged report as the ticket describes it, or none if it wouldn't be true.
 fn merged_text(reference: Reference, pairs: [Pair]) -> Text? {
   control: List<Text> = pairs.map(pair => pair.victim)
@@ -141,13 +144,34 @@ fn merged_text(reference: Reference, pairs: [Pair]) -> Text? {
     failures.add("\n            -> {reference.outcome(order[..at + 2])}")
     passes.add("\n            -> {reference.outcome(control[..at + 1])}")
     if pairs[..at].any(earlier => earlier.change == pair.change) { continue }
-    seen = try reference.merged_read(order[..at + 2], pair.change.cut(',').0)
-    if seen.is_erased { return none }
-    variables.add("\n  variable: {pair.change} {seen.line} by {pair.victim}")
+    line = try reference.merged_read(order[..at + 2], pair.name())
+    if reference.is_erased(order[..at + 2], pair.name()) { return none }
+    variables.add("\n  variable: {pair.change} {line} by {pair.victim}")
   }
 
   "confirmed: {order[0]} pollutes {control.size} tests{variables}"
     + "\n  order:    {order.join(" ")}{failures}\n  control:  {control.join(" ")}{passes}"
+}
+
+fn taken_in_turn(reference: Reference, pairs: [Pair]) -> List<Pair> {
+  var taken = List<Pair>()
+  for pair in pairs {
+    if merged_text(reference, taken + [pair]) is not none { taken.push(pair) }
+  }
+
+  taken
+}
+
+// Returns the pairs that get a second try. `all_pairs` has those of every polluter.
+fn second_try(reference: Reference, pairs: [Pair], all_pairs: [Pair]) -> List<Pair> {
+  first = pairs.first() else return []
+  kept = second_try(reference, pairs[1..], all_pairs)
+  disturbs = kept.any(later => {
+    all_pairs.any(pair => pair.polluter == first.victim and pair.victim == later.victim)
+      or reference.is_erased([first.polluter, first.victim, later.victim], later.name())
+  })
+
+  if disturbs { kept } else { [first] + kept }
 }
 
 // How many of a polluter's pairs were merged. `more` is more than taking them in turn would give.
@@ -162,21 +186,13 @@ fn check_grouped(text: Str) -> List<Merged> {
   var rest: List<Text> = plain.split_text("\n\n").map(paragraph => copy paragraph)
   all_pairs = rest.filter_map(paragraph => Pair.parse(paragraph))
   var reports = List<Text>(), kinds = List<Merged>()
-  for test, polluter in reference.tests {
+  for polluter in reference.tests {
     pairs = all_pairs.filter(pair => pair.polluter == polluter)
     if pairs.size < 2 { continue }
-    var taken = List<Pair>()
-    for pair in pairs {
-      if merged_text(reference, taken + [pair]) is not none { taken.push(pair) }
-    }
-
-    // The program may choose other victims, but only to merge more of them.
-    victims = groups.filter(group => group.polluter == test).flat_map(group => group.victims())
-    is_more = victims.size > taken.size
-    if is_more {
-      taken = pairs.filter(pair => victims.any(id => machine.name(id) == pair.victim))
-    }
-
+    first = taken_in_turn(reference, pairs)
+    second = taken_in_turn(reference, second_try(reference, pairs, all_pairs))
+    is_more = second.size > first.size
+    taken = if is_more { second } else { first }
     if taken.size < 2 {
       kinds.push(:nothing)
       continue
@@ -205,4 +221,29 @@ test "merged reports agree on enough suites to meet every kind many times" {
   }
 
   expect Merged.all.filter(kind => kinds.count(it => it == kind) < 100) == []
+}
+
+fn merged_orders(text: Str) -> List<List<TestId>> {
+  machine = boot(text)
+  find_groups(machine, find(machine)).map(group => [group.polluter] + group.victims())
+}
+
+test "unused blocks never affect what's merged, though the victims replace pointers" {
+  set_time_limit(120s)
+  var rng = random.new(1), kinds = List<Merged>()
+  for seed in u64(0)..1000 {
+    text = replacing_suite(seed)
+    var padded = ""
+    for line in text.lines() {
+      padded.add("{line}\n")
+      if line.starts_with("test ") and rng.below(2) == 0 {
+        padded.add("alloc r15, {1 + rng.below(3)}\n")
+      }
+    }
+
+    expect merged_orders(padded) == merged_orders(text)
+    kinds.append(check_grouped(padded))
+  }
+
+  expect Merged.all.filter(kind => kinds.count(it => it == kind) < 25) == []
 }

@@ -220,3 +220,23 @@ pub fn crowded_suite(seed: u64) -> Text {
 
   text.replace(";", "\n")
 }
+
+const replacing_phrases: List<Text> = [
+  "store P, 0; store N, 7",
+  "alloc r0, 1; store P, r0; store N, 7",
+  "load r0, P; load r1, r0[1]",
+  "load r0, P; load r1, r0[1]; load r0, N; expect r0 < 7",
+  "alloc r1, 2; store P, r1; load r0, N; expect r0 < 7",
+  "load r0, P; alloc r1, 2; store P, r1; load r1, r0[1]",
+]
+
+// A suite in which some tests spoil a pointer, and some of their victims give it a new block.
+pub fn replacing_suite(seed: u64) -> Text {
+  var rng = random.new(seed), text = "{shared_part}\n"
+  vocabulary = Vocabulary { numbers: ["a"], pointers: ["alias", "list"], phrases: replacing_phrases }
+  for test in 0..4 + rng.below(8) {
+    text.add("test t{test}; {random_phrase(edit rng, vocabulary, "l")}end\n")
+  }
+
+  text.replace(";", "\n")
+}

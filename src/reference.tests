@@ -183,19 +183,22 @@ pub fn Reference.first_leftover(self, order: [Text]) -> Text? {
   none
 }
 
-// How the last test of a merged order reads the word that has this name when it runs straight after
-// the polluter. The change is erased if the word has the control's value and not the polluter's.
-pub data MergedRead { line: Size, is_erased: Bool }
-
-pub fn Reference.merged_read(self, order: [Text], name: Str) -> MergedRead? {
+// Returns the cell that a merged order's last test knows by this name, straight after the polluter.
+fn Reference.cell_named(self, order: [Text], name: Str) -> Cell {
   pair = @run([order[0], order[order.size - 1]])
   cells = pair.reads.keys()
-  cell = cells.first_where(it => pair.name(it) == name) else panic("the pair's report names it")
-  line = try @run(order).reads.get(cell)
-  found = @after(order[..order.size - 1]).cells[cell]
-  is_erased = found == @after(order[1..order.size - 1]).cells[cell]
-    and found != @after(order[..1]).cells[cell]
-  MergedRead { line, is_erased }
+  cells.first_where(it => pair.name(it) == name) else panic("the pair's report names it")
+}
+
+// Returns the line at which that test reads the cell in the merged order.
+pub fn Reference.merged_read(self, order: [Text], name: Str) -> Size? {
+  @run(order).reads.get(@cell_named(order, name))
+}
+
+// Whether that test finds any other value in the cell than the polluter left.
+pub fn Reference.is_erased(self, order: [Text], name: Str) -> Bool {
+  cell = @cell_named(order, name)
+  @after(order[..order.size - 1]).cells[cell] != @after(order[..1]).cells[cell]
 }
 
 // Identifies a cell in any run. A block that a test made is known by that test, and by the number
