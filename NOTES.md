@@ -9,7 +9,7 @@ None.
 3. A test that restores a value before finishing isn't blamed for changing it, on any line.
 4. The variable that's named is one that the polluter left changed, and that the victim then read. In
    `explain`, the reader may be another later test, and the same goes for the test on a `via:` line.
-   In a merged report, the victim that a line names reads the word in the merged order.
+   In a merged report, the victim that a line names reads the polluter's value in the merged order.
 5. No victim is missed whose result changes after one other test, or when the whole suite runs
    forward or backward. Nor is one whose result changes when it's moved to the end of the suite,
    forward or backward, unless it's of the two kinds that README.md says are passed over.
@@ -70,10 +70,12 @@ None.
   there in another way than it does straight after the polluter.
 - Each victim keeps the variable of its own report, under the same name.
 - Victims join in the suite's order. One is left out if it would pass in the order or fail in the
-  control. One whose `variable:` line would be printed is also left out if it wouldn't read that
-  word, or if earlier victims have erased the change, by giving the word the control's value.
+  control. One whose `variable:` line would be printed is also left out unless it would read that
+  word with the value that the polluter left. An earlier victim erases the change by leaving any
+  other value there, whatever the control has. So an unused block never affects what's merged.
 - If any is left out, the merge is tried again without the victims that pollute a later one or erase
-  its variable's change. That's used if it has more victims. A still larger merge may exist.
+  its variable's change, whether or not that one would get a line. That's used if it has more
+  victims. A still larger merge may exist.
 - Victims that disturb each other, and so are left out, keep their own reports. They don't get a
   second merged one.
 

@@ -192,8 +192,8 @@ Proved of what `--grouped` makes of those dependencies:
 - A polluter has at most one merged report, with two victims or more. Each fails in its order and
   passes in its control, with the outcomes that `run` works out. This holds because both are run.
 - A variable that's named is the one from its victim's own report, and that victim reads the word in
-  the merged order, at the line that's stated. An earlier victim may have changed the word again,
-  so the value that's read needn't be the one that's shown, or be why the victim fails there.
+  the merged order, at the line and with the value that are stated. That needn't be why it fails
+  there, since an earlier victim may have left other changes.
 
 Merging nothing would meet all of that. Which reports are merged is only tested.
 
@@ -233,10 +233,8 @@ limits. What's printed is compared with a second, plain machine that runs a suit
   last (src/timeline.stet) is compared with whole runs.
 - The wording and order of the reports, the `unconfirmed:` and `alone:` lines, and the counts of tests
   and dependencies. A few such suites go through the whole command, for its exit codes.
-- That `--grouped` merges all of a polluter's victims if they all fail in one order and pass in its
-  control, and each variable to be named is still changed and is read there. Otherwise, that it merges
-  at least as many as taking them in turn would. Their sequence, which of them get a `variable:`
-  line, and all of its wording.
+- That `--grouped` merges just the victims that NOTES.md says, and the same ones if tests allocate
+  unused blocks. Their sequence, which of them get a `variable:` line, and all of its wording.
 - That `explain` gives a cure in each case that's listed above and no other, and otherwise prints just
   what `find` does about the victim. That its cure and its orders are drawn from the given order, in
   sequence, with the polluter just before a victim that passes alone. Which word and which read each

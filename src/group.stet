@@ -7,15 +7,15 @@ import ./dependency { Dependency, Leak }
 import ./finder { Verdict }
 import ./machine { Machine, Run }
 import ./processor { Outcome }
+import ./report { change_text }
 import ./shadow { Address, Trace, Word }
 import ./suite { TestId }
-import ./variable { Variable }
 
 // A victim that passes in its group's control, and has this outcome in its order.
 pub data Member {
   victim: TestId,
   outcome: Outcome,
-  leak: Leak?,  // This is none if an earlier member has the same variable.
+  leak: Leak?,  // This is none if an earlier member has a variable that looks the same.
 }
 
 pub data Group { polluter: TestId, members: List<Member> }
@@ -147,14 +147,15 @@ fn without_meddlers(
   verdicts: [Verdict],
   pairs: [Dependency],
 ) -> List<Dependency> {
-  var meddlers = Set<TestId>(), later_polluters = Set<TestId>(), later_words = Set<Address>()
+  var meddlers = Set<TestId>(), later_polluters = Set<TestId>()
+  var later_changes = Map<Address, Word>()
   for pair in reverse pairs {
-    if later_polluters.has(pair.victim) or erases_any(machine, pair, later_words) {
+    if later_polluters.has(pair.victim) or erases_any(machine, pair, later_changes) {
       meddlers.add(pair.victim)
       continue
     }
 
-    later_words.add(pair.leak.address)
+    later_changes[pair.leak.address] = pair.leak.after
     for dependency in verdicts[pair.victim].dependencies {
       if is_polluted_pair(dependency) { later_polluters.add(dependency.polluter) }
     }
@@ -163,10 +164,10 @@ fn without_meddlers(
   pairs.filter(pair => not meddlers.has(pair.victim))
 }
 
-// Whether the victim leaves one of the words with the same value in its order as in its control.
-fn erases_any(machine: Machine, pair: Dependency, words: Set<Address>) -> Bool {
-  (polluted, control) = (machine.after(pair.polluted.order), machine.after(pair.control.order))
-  words.any(word => polluted.value(machine.image, word) == control.value(machine.image, word))
+// Whether the victim leaves any other value in one of the words than the polluter did.
+fn erases_any(machine: Machine, pair: Dependency, changes: Map<Address, Word>) -> Bool {
+  left = machine.after(pair.polluted.order)
+  changes.any((address, value) => left.value(machine.image, address) != value)
 }
 
 // Takes each victim that the order and the control show, after those that have been taken so far.
@@ -175,7 +176,7 @@ fn merge(machine: Machine, polluter: TestId, pairs: [Dependency]) -> Group {
   claim is_drawn_from(result.members, pairs)
 
   var polluted = machine.after([polluter]), control = machine.fresh()
-  var members = List<Member>(), named = Set<Variable>()
+  var members = List<Member>(), named = Set<Text>()
   for at, pair in pairs {
     invariant is_drawn_from(members, pairs[..at])
     invariant identical(polluted, machine.memory_after([polluter] + victims_of(members)))
@@ -186,12 +187,13 @@ fn merge(machine: Machine, polluter: TestId, pairs: [Dependency]) -> Group {
     control_run = machine.probe(control, victim)
     if outcome is :passed or control_run.outcome is not :passed { continue }
 
-    // The polluter runs alike in all of its pairs, so a name always stands for the same change.
+    // Two variables share a line if their routes only differ in the part that's hidden.
+    change = change_text(machine, pair.leak)
     var leak: Leak? = none
-    if not named.has(pair.leak.variable) {
-      leak = as_read_in(trace, pair.leak, control.value(machine.image, pair.leak.address))
+    if not named.has(change) {
+      leak = as_read_in(trace, pair.leak)
       if leak is none { continue }
-      named.add(pair.leak.variable)
+      named.add(change)
     }
 
     members.push(Member { victim, outcome, leak })
@@ -202,10 +204,9 @@ fn merge(machine: Machine, polluter: TestId, pairs: [Dependency]) -> Group {
   Group { polluter, members }
 }
 
-// Returns the leak with the line at which this trace read it. Earlier victims may have built on the
-// change, as on a counter, but if they gave the word the control's value, nothing of it was read.
-fn as_read_in(trace: Trace, leak: Leak, in_control: Word) -> Leak? {
+// Returns the leak with the line at which this trace read it, if it got the polluter's value.
+fn as_read_in(trace: Trace, leak: Leak) -> Leak? {
   touch = try trace.touches.get(leak.address)
-  if touch.before != leak.after and touch.before == in_control { return none }
+  if touch.before != leak.after { return none }
   Leak { ..leak, read_at: try touch.read_at }
 }

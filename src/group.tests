@@ -61,17 +61,19 @@ test "a victim that's left out leaves nothing behind for the next" {
     == ["a", "c"]
 }
 
-test "victims that add to a polluted counter are merged, with the values that they then see" {
-  expect merged("""
-    test a; load r0, y; add r0, r0, 1; store y, r0; load r0, x; expect r0 == 0; end
-    test b; load r0, y; add r0, r0, 1; store y, r0; expect r0 < 5; end
-    test c; load r0, y; expect r0 < 5; end
-    """)
-    == [
-      "a fails at line 13: 10 == 0 is false, read at 12",
-      "b fails at line 19: 12 < 5 is false, read at 16",
-      "c fails at line 23: 12 < 5 is false",
-    ]
+test "victims that add to a polluted counter are merged, if the one that names it comes first" {
+  tests: List<Str> = [
+    "test a; load r0, y; add r0, r0, 1; store y, r0; load r0, x; expect r0 == 0; end",
+    "test b; load r0, y; add r0, r0, 1; store y, r0; expect r0 < 5; end",
+    "test c; load r0, y; expect r0 < 5; end",
+  ]
+
+  expect merged(tests.join(";")) == []
+  expect merged("{tests[1]}; {tests[0]}; {tests[2]}") == [
+    "b fails at line 12: 11 < 5 is false, read at 9",
+    "a fails at line 19: 10 == 0 is false, read at 18",
+    "c fails at line 23: 12 < 5 is false",
+  ]
 }
 
 // If it fails, it leaves the lock held.

@@ -881,6 +881,8 @@ test "find --grouped exits with 0 if nothing is confirmed" with scenarios {
 }
 
 test "variables that look the same share a line of a merged report" with scenarios {
+  // As b has no line, it joins even if a changes its word again.
+  meddling = each("", "set r3, 1; call leaf; load r4, r0[0]; add r4, r4, r4; store r0[0], r4")
   with_tool(() => {
     write_suite(
       "s",
@@ -893,7 +895,7 @@ test "variables that look the same share a line of a merged report" with scenari
         setup; alloc r3, 2; alloc r0, 1; call wrap; store r3[0], r0
           alloc r0, 1; call wrap; store r3[1], r0; set r0, r3; call wrap; store g, r0; end
         test p; more:; call leaf; store r0[0], 1; add r3, r3, 1; if r3 < 2 goto more; end
-        test a; call leaf; load r0, r0[0]; expect r0 == 0; end
+        test a; {meddling}; set r3, 0; call leaf; load r0, r0[0]; expect r0 == 0; end
         test b; set r3, 1; call leaf; load r0, r0[0]; expect r0 == 0; end
         """,
     )

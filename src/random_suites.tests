@@ -233,7 +233,12 @@ const replacing_phrases: List<Text> = [
 // A suite in which some tests spoil a pointer, and some of their victims give it a new block.
 pub fn replacing_suite(seed: u64) -> Text {
   var rng = random.new(seed), text = "{shared_part}\n"
-  vocabulary = Vocabulary { numbers: ["a"], pointers: ["alias", "list"], phrases: replacing_phrases }
+  vocabulary = Vocabulary {
+    numbers: ["a"],
+    pointers: ["alias", "list"],
+    phrases: replacing_phrases,
+  }
+
   for test in 0..4 + rng.below(8) {
     text.add("test t{test}; {random_phrase(edit rng, vocabulary, "l")}end\n")
   }

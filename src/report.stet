@@ -59,7 +59,7 @@ fn variable_text(machine: Machine, variable: Variable) -> Text {
   if variable.is_header { "the block at {route}" } else { route }
 }
 
-fn change_text(machine: Machine, leak: Leak) -> Text {
+pub fn change_text(machine: Machine, leak: Leak) -> Text {
   name = variable_text(machine, leak.variable)
   if leak.variable.is_header { return "{name}, freed at line {leak.written_at}" }
   change = "from {word_text(leak.before)} to {word_text(leak.after)}"
@@ -100,11 +100,8 @@ fn add_dependency(edit output: Text, machine: Machine, dependency: Dependency) {
 fn add_group(edit output: Text, machine: Machine, group: Group) {
   (polluter, victims) = (machine.name(group.polluter), group.victims())
   output.add("confirmed: {polluter} pollutes {victims.size.with_noun("test")}\n")
-
-  // Two variables look the same if their routes only differ in the part that's hidden.
-  var printed = Set<Text>()
   for member in group.members {
-    if member.leak is some(leak) and printed.add(change_text(machine, leak)) {
+    if member.leak is some(leak) {
       output.add("  variable: {leak_text(machine, leak)} by {machine.name(member.victim)}\n")
     }
   }
