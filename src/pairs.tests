@@ -50,6 +50,19 @@ test "tests that leave the same pointer to different contents are told apart" {
     == ([2], 2)
 }
 
+test "one order settles the tests that fill a cache, whatever the sizes of their scratch blocks" {
+  ending = each("free r1", "", "store last, r1", "store last, r1; free r1")
+  var text = """
+    global last; global cache
+    func get; load r0, cache; if r0 != 0 goto hit; alloc r0, 1; store cache, r0; hit:; end
+    """
+  for n in 1..=9 {
+    text.add("; test t{n}; alloc r1, {n}; call get; {ending}; end")
+  }
+
+  expect search(text) == ([], 1)
+}
+
 test "a test is told from its crowd by a rare change that's only read once the victim is polluted" {
   odd_one = each(1..=9)
   var text = """

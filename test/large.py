@@ -23,7 +23,7 @@ def search(suite, confirmed):
         file.write(suite.replace(";", "\n"))
 
     found = pollution("find", "large.suite")
-    assert found.returncode == 1, found.returncode
+    assert found.returncode == (1 if confirmed else 0), found.returncode
     trials = TRIAL.findall(found.stdout)
     assert len(trials) == 2 * confirmed, found.stdout[-200:]
     for order, outcome in trials[:4] + trials[-4:]:
@@ -132,6 +132,14 @@ def many_tests_that_would_break_themselves_are_cheap():
         for n in range(15_000)), confirmed=1)
 
 
+def scratch_blocks_of_many_sizes_are_cheap():
+    get = "func get;load r0, cache;if r0 != 0 goto hit;alloc r0, 1;store cache, r0;hit:;end;"
+    for ending in ["free r1", ""]:
+        search_quickly("global cache;" + get + "".join(
+            f"test t{n};alloc r1, {1 + n % 1000};call get;{ending};end;" for n in range(100_000)),
+            confirmed=0)
+
+
 def write_order(names):
     with open("large.order", "w") as file:
         file.write("\n".join(names))
@@ -229,5 +237,6 @@ a_mix_of_harmless_habits_is_cheap()
 many_victims_inside_a_chain_are_cheap()
 a_counter_with_just_enough_room_is_cheap()
 many_tests_that_would_break_themselves_are_cheap()
+scratch_blocks_of_many_sizes_are_cheap()
 thirty_polluters_are_explained_quickly()
 many_victims_are_merged_quickly()
