@@ -1,7 +1,6 @@
-import random
 import ./finder { find }
 import ./helpers { after_label, boot }
-import ./random_suites { crowded_suite, random_suite, replacing_suite }
+import ./random_suites { crowded_suite, random_suite, replacing_suite, with_unused_blocks }
 import ./reference { Reference, words_of }
 import ./report { findings_text, outcome_text }
 
@@ -232,17 +231,10 @@ fn merged_orders(text: Str) -> List<List<TestId>> {
 
 test "unused blocks never affect what's merged, though the victims replace pointers" {
   set_time_limit(120s)
-  var rng = random.new(1), kinds = List<Merged>()
+  var kinds = List<Merged>()
   for seed in u64(0)..1000 {
     text = replacing_suite(seed)
-    var padded = ""
-    for line in text.lines() {
-      padded.add("{line}\n")
-      if line.starts_with("test ") and rng.below(2) == 0 {
-        padded.add("alloc r15, {1 + rng.below(3)}\n")
-      }
-    }
-
+    padded = with_unused_blocks(text, seed)
     expect merged_orders(padded) == merged_orders(text)
     kinds.append(check_grouped(padded))
   }

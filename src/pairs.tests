@@ -1,5 +1,5 @@
 import ./helpers { boot }
-import ./random_suites { random_suite }
+import ./random_suites { random_suite, with_unused_blocks }
 
 // Returns the polluters of the suite's first test, and how many orders it took to find them.
 fn search(text: Str) -> (List<TestId>, Int) {
@@ -90,5 +90,15 @@ test "suites that are large enough for crowds give the same polluters as trying 
         test => test != victim and machine.passes(machine.after([test]), victim) != alone
       )
     }
+  }
+}
+
+test "unused blocks change neither the polluters nor the number of orders that it takes" {
+  set_time_limit(120s)
+  for seed in u64(0)..1000 {
+    // The blocks take steps, so the suite's tight limit is replaced.
+    tests = random_suite(seed, max_tests: 30).cut('\n').1 else panic("the limit has its own line")
+    text = "limit 1000\n{tests}"
+    expect search(with_unused_blocks(text, seed)) == search(text)
   }
 }

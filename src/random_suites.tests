@@ -245,3 +245,18 @@ pub fn replacing_suite(seed: u64) -> Text {
 
   text.replace(";", "\n")
 }
+
+// Adds blocks that no test can reach, at the start of some tests and before some other blocks.
+pub fn with_unused_blocks(text: Str, seed: u64) -> Text {
+  var rng = random.new(~seed), padded = "", starts_test = false
+  for line in text.lines() {
+    if (starts_test or line.contains("alloc ")) and rng.below(2) == 0 {
+      padded.add("alloc r15, {1 + rng.below(3)}\n{pick(edit rng, ["", "free r15"])}\n")
+    }
+
+    padded.add("{line}\n")
+    starts_test = line.starts_with("test ")
+  }
+
+  padded
+}
