@@ -142,8 +142,8 @@ step, and so are `end` and each word allocated. The limit can be up to 1,000,000
 ## How `find` searches
 
 1. Each test runs alone. If one changes a word that another reads, that pair is worth trying, and one
-   run settles all the suspects that leave the victim the same values. This finds every dependency
-   between two tests, whatever their places in the suite.
+   run settles all the suspects that leave the victim the same values, whatever scratch blocks they
+   used. This finds every dependency between two tests, whatever their places in the suite.
 2. The suite runs forward and backward. If a test's result changes, the shadow table leads back to the
    tests behind it, and that order is shrunk until each test in it is needed.
 3. Each test that has no report yet is tried last: after all the others in the suite's order, and then

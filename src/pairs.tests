@@ -63,6 +63,17 @@ test "one order settles the tests that fill a cache, whatever the sizes of their
   expect search(text) == ([], 1)
 }
 
+test "one block is told from two, and from the victim's own, even once they're freed" {
+  (free_first, free_second) = each(("", ""), ("free r0", "free r1"))
+  expect search("""
+    global a; global b
+    test victim; load r0, a; load r1, b; alloc r2, 1; expect r0 == r1; expect r1 != r2; end
+    test one; alloc r9, 5; alloc r0, 1; store a, r0; store b, r0; {free_first}; end
+    test two; alloc r0, 1; alloc r1, 1; store a, r0; store b, r1; {free_first}; {free_second}; end
+    """)
+    == ([2], 2)
+}
+
 test "a test is told from its crowd by a rare change that's only read once the victim is polluted" {
   odd_one = each(1..=9)
   var text = """
@@ -78,10 +89,21 @@ test "a test is told from its crowd by a rare change that's only read once the v
   expect search(text) == ([odd_one], 2)
 }
 
+// These tests make any suite's solos be compacted.
+fn scatterers() -> Text {
+  var text = "global spare"
+  for n in 0..=max_addresses {
+    text.add("; test scatters{n}; alloc r0, {1 + n}; alloc r0, 1; store spare, r0; end")
+  }
+
+  text
+}
+
 test "suites that are large enough for crowds give the same polluters as trying every pair" {
   set_time_limit(120s)
+  ending = each("", scatterers())
   for seed in 0..200 {
-    machine = boot(random_suite(u64(seed), max_tests: 60))
+    machine = boot(random_suite(u64(seed), max_tests: 60) + ending)
     (survey, tests) = (Survey.new(machine), machine.all_tests())
     for victim in tests {
       var tried = 0
@@ -93,12 +115,14 @@ test "suites that are large enough for crowds give the same polluters as trying 
   }
 }
 
-test "unused blocks change neither the polluters nor the number of orders that it takes" {
+test "unused blocks never change the polluters, nor the number of orders once there are many" {
   set_time_limit(120s)
   for seed in u64(0)..1000 {
     // The blocks take steps, so the suite's tight limit is replaced.
     tests = random_suite(seed, max_tests: 30).cut('\n').1 else panic("the limit has its own line")
     text = "limit 1000\n{tests}"
-    expect search(with_unused_blocks(text, seed)) == search(text)
+    padded = with_unused_blocks(text, seed)
+    expect search(padded).0 == search(text).0
+    expect search(padded + scatterers()) == search(text + scatterers())
   }
 }

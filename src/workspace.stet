@@ -1,7 +1,7 @@
 // The memory that a running test sees. Its reads and writes of older words go through a table of
 // touches, and its own blocks are kept in a plain list, so nothing else changes until its trace is
 // recorded.
-import ./shadow { Address, Memory, Touch, Trace, Word, zero }
+import ./shadow { Address, Memory, Touch, Trace, Word, size_in, zero }
 
 pub type BadAccess = freed | out_of_bounds(index: Int, size: Int)
 
@@ -115,11 +115,6 @@ pub fn Workspace.alloc(edit self, size: Size) -> Address {
   @new_words.push(:number(size))
   @new_words.grow_by(size, zero)
   block
-}
-
-fn size_in(header: Word) -> Int {
-  :number(size) = header else panic("a block's header holds a number")
-  size
 }
 
 // The header is read like any other word, so a test that uses a block depends on whoever freed it.
