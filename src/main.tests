@@ -518,6 +518,100 @@ test "explain shows each leak of a chain, and not the counter" with scenarios {
   })
 }
 
+test "explain names the leak, and not one of two counters that have to match" with scenarios {
+  with_tool(() => {
+    write_suite(
+      "s",
+      """
+        global mode; global cache; global opened; global closed
+        func io;   load r0, opened;   add r0, r0, 1;   store opened, r0;   load r1, closed;   add r1, r1, 1;   store closed, r1;   expect r0 == r1; end
+        test sets_mode;   store mode, 1;   call io; end
+        test warms_cache;   load r2, mode;   call io;   store cache, r2; end
+        test v;   load r0, cache;   expect r0 == 0; end
+        """,
+    )
+    expect run_command("explain s v") == CommandResult {
+      exit_code: 1,
+      stdout: """
+        v fails at line 25: 1 == 0 is false
+
+        confirmed: warms_cache pollutes v
+          variable: cache, changed from 0 to 1 at line 21, read at line 24
+          via:      sets_mode: mode, changed from 0 to 1 at line 15, read at line 19 by warms_cache
+          order:    sets_mode warms_cache v
+                    -> v fails at line 25: 1 == 0 is false
+          control:  sets_mode v
+                    -> v passes
+
+        cure: leave out warms_cache
+
+        """,
+    }
+  })
+}
+
+test "that's so even if only the control reads the leak" with scenarios {
+  with_tool(() => {
+    write_suite(
+      "s",
+      """
+        global session; global opened; global closed
+        func io;   load r0, opened;   add r0, r0, 1;   store opened, r0;   load r1, closed;   add r1, r1, 1;   store closed, r1;   expect r0 == r1; end
+        test login;   store session, 1;   call io; end
+        test logout;   store session, 0;   call io; end
+        test v;   load r2, session;   call io;   expect r2 == 1; end
+        """,
+    )
+    expect run_command("explain s v") == CommandResult {
+      exit_code: 1,
+      stdout: """
+        v fails at line 24: 0 == 1 is false
+
+        confirmed: logout pollutes v
+          variable: session, changed from 1 to 0 at line 18, read at line 22
+          via:      login: session, changed from 0 to 1 at line 14, read at line 22
+          order:    login logout v
+                    -> v fails at line 24: 0 == 1 is false
+          control:  login v
+                    -> v passes
+
+        cure: leave out logout
+
+        """,
+    }
+  })
+}
+
+test "such a counter is named if it's the leak" with scenarios {
+  with_tool(() => {
+    write_suite(
+      "s",
+      """
+        global opened; global closed
+        func io;   load r0, opened;   add r0, r0, 1;   store opened, r0;   load r1, closed;   add r1, r1, 1;   store closed, r1;   expect r0 == r1; end
+        test leaks;   load r0, opened;   add r0, r0, 1;   store opened, r0; end
+        test v;   call io; end
+        """,
+    )
+    expect run_command("explain s v") == CommandResult {
+      exit_code: 1,
+      stdout: """
+        v fails at line 10: 2 == 1 is false
+
+        confirmed: leaks pollutes v
+          variable: opened, changed from 0 to 1 at line 15, read at line 4
+          order:    leaks v
+                    -> v fails at line 10: 2 == 1 is false
+          control:  v
+                    -> v passes
+
+        cure: leave out leaks
+
+        """,
+    }
+  })
+}
+
 test "a victim that fails alone is cured from a start of the order" with scenarios {
   with_tool(() => {
     write_suite("login", login)
