@@ -4,7 +4,7 @@ import ./report
 import ./assembler { assemble }
 import ./finder { find }
 import ./helpers { after_label }
-import ./random_suites { random_suite, relay_suite, session_suite }
+import ./random_suites { ledger_suite, random_suite, relay_suite, session_suite }
 import ./reference { Reference, words_of }
 
 // A suite, the tests that ran before the victim, and the parts that find prints about the victim.
@@ -71,8 +71,14 @@ fn Case.check_report(self, polluter: Text, text: Str, edit tally: Tally) {
 
 fn Case.check_line(self, order: [Text], control: [Text], test: Str, line: Str, edit tally: Tally) {
   clues = @reference.clues(order, control, test)
-  best = if clues.any(clue => clue.removes_problem) {
-    clues.filter(clue => clue.removes_problem)
+  deciding = clues.filter(clue => clue.removes_problem)
+  faithful = deciding.filter(clue => clue.acts_like_leaving_out)
+  best = if not faithful.is_empty() {
+    if faithful.size < deciding.size { tally.increment("misleading word") }
+    faithful
+  } else if not deciding.is_empty() {
+    tally.increment("no faithful word")
+    deciding
   } else {
     tally.increment("no one word")
     clues
@@ -144,5 +150,13 @@ test "explanations agree on enough orders to meet every kind many times" {
     "control", " by ", "freed", "[",
   ]
 
+  expect kinds.filter(kind => (tally.get(kind) else 0) < 25) == []
+}
+
+test "a word that acts like leaving its test out is preferred, among many that don't" {
+  set_time_limit(120s)
+  var tally = Tally()
+  for seed in u64(0)..1500 { check_explanations(ledger_suite(seed), seed, edit tally) }
+  kinds: List<Text> = ["misleading word", "no faithful word", "early polluter", "control", "["]
   expect kinds.filter(kind => (tally.get(kind) else 0) < 25) == []
 }

@@ -194,6 +194,35 @@ pub fn session_suite(seed: u64) -> Text {
   text.replace(";", "\n")
 }
 
+// One counter is a global. The other is in a block that `reopen` replaces, so that it can move.
+const ledger = """
+  global opened; global closed
+  func reopen; load r7, closed; if r7 == 0 goto new; load r7, r7[0]
+    new:; alloc r8, 1; store r8[0], r7; store closed, r8
+  end
+  func io; load r8, closed; if r8 != 0 goto open; call reopen
+    open:; load r7, r8[0]; add r7, r7, 1; store r8[0], r7
+    load r8, opened; add r8, r8, 1; store opened, r8; expect r7 == r8
+  end
+  """
+
+// A relay or a session suite, most of whose tests also advance two counters that have to match.
+pub fn ledger_suite(seed: u64) -> Text {
+  var rng = random.new(~seed), text = ledger.replace(";", "\n"), is_in_tests = false
+  plain = if rng.below(2) == 0 { relay_suite(seed) } else { session_suite(seed) }
+  calls: List<Text> = ["", "", "call io", "call io", "call reopen"]
+  for line in plain.lines() {
+    if is_in_tests and line.trim() == "end" { text.add("\n{pick(edit rng, calls)}") }
+    text.add("\n{line}")
+    if line.starts_with("test ") {
+      text.add("\n{pick(edit rng, calls)}")
+      is_in_tests = true
+    }
+  }
+
+  text
+}
+
 const victim_phrases: List<Text> = [
   "load r0, N; expect r0 < 7",
   "load r0, N; expect r0 < 7",

@@ -272,8 +272,24 @@ fn Reference.reads_of(self, order: [Text], writer: Str) -> Map<CellKey, Text> {
   lines
 }
 
-// A line that explain might print about a test, and whether putting its word back is enough.
-pub data Clue { line: Text, is_from_control: Bool, removes_problem: Bool }
+// Whether each test ends as it would without the writer, if this cell is put back.
+fn Reference.acts_like_leaving_out(self, order: [Text], writer: Str, key: CellKey) -> Bool {
+  put_back = @turns(order, writer, key).filter(turn => turn.test != writer)
+  left_out = @turns(order.filter(test => test != writer), writer, none)
+  put_back.map(failing_line) == left_out.map(failing_line)
+}
+
+fn failing_line(turn: Turn) -> Size? {
+  if turn.execution.passed() { none } else { turn.execution.line }
+}
+
+// A line that explain might print about a test, and what comes of putting its word back.
+pub data Clue {
+  line: Text,
+  is_from_control: Bool,
+  removes_problem: Bool,
+  acts_like_leaving_out: Bool,
+}
 
 pub fn Reference.clues(self, order: [Text], control: [Text], writer: Str) -> List<Clue> {
   var lines = @reads_of(control, writer)
@@ -285,6 +301,7 @@ pub fn Reference.clues(self, order: [Text], control: [Text], writer: Str) -> Lis
       line,
       is_from_control: not in_order.has(key),
       removes_problem: passes[0] or not passes[1],
+      acts_like_leaving_out: [order, control].all(run => @acts_like_leaving_out(run, writer, key)),
     }
   })
 }
