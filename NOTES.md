@@ -89,6 +89,9 @@ None.
 - A `variable:` or `via:` line names a word that removes the problem if it alone is put back as its
   test ends. The last 32 changed words that the order reads are tried, and then the control's. If
   there's none, the word is chosen as in `find`, from the run whose result the test changes.
+- Of the words that remove the problem, the first that acts like leaving its test out is preferred:
+  each later test passes, or fails at the same line, just as it would without that test, both in the
+  order and in the control. A "needs" report is printed as by `find`, with its variable.
 - A line's word is chosen before its read. A word that removes the problem is named even if only the
   control reads it, and the order reads some other change of that test's. If the order reads that
   same word, its read is shown, though it may be a harmless one.

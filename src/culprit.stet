@@ -35,16 +35,34 @@ pub fn Experiment.culprit(self, suspects: [Address]) -> Address {
   @choose(suspected, candidates, failing.outcome)
 }
 
-// Returns a word that changes the victim's result if it alone is put back. The suspects are the
-// changes that any later test reads, in the order of those reads.
-pub fn Experiment.decider(self, suspects: [Address]) -> Address? {
+// Returns a suitable word that changes the victim's result if it alone is put back. The suspects
+// are the changes that any later test reads, in the order of those reads.
+pub fn Experiment.decider(self, suspects: [Address], suits: fn(Address) -> Bool) -> Address? {
   claim if result is some(word) { suspects.has(word) }
 
   for word in reverse suspects.last_items(max_tried_singly) {
-    if (@run_with(address => address != word).outcome is :passed) == @changes_fail { return word }
+    passes = @run_with(address => address != word).outcome is :passed
+    if passes == @changes_fail and suits(word) { return word }
   }
 
   none
+}
+
+// Whether each later test passes, or fails at the same line, just as it would without the polluter,
+// once this word is put back. With no word, all of the changes stay.
+pub fn Experiment.acts_like_leaving_out(self, word: Address?) -> Bool {
+  has_other_changes =
+    @written.touches.any((address, touch) => { address != word and touch.after != touch.before })
+
+  not has_other_changes
+    or @failing_lines(@memory_with(address => address != word)) == @failing_lines(@start)
+}
+
+// Runs the later tests from this memory, and returns the line at which each fails, if it does.
+fn Experiment.failing_lines(self, take shadow: Shadow) -> List<Size?> {
+  (@between + [@victim]).map(test => {
+    if @machine.run(edit shadow, test).outcome is :failed(line, _) { some(line) } else { none }
+  })
 }
 
 // Returns one of those suspects that has a part in the victim's result. Returns none if that result
@@ -87,9 +105,15 @@ fn Experiment.choose(
   candidates[enough - 1]
 }
 
-// Runs the victim with just these of the polluter's changes to older words. The polluter's new
-// blocks stay, since the changes that are kept may point to them.
+// Runs the victim with just these of the polluter's changes to older words.
 fn Experiment.run_with(self, is_kept: fn(Address) -> Bool) -> Run {
+  var shadow = @memory_with(is_kept)
+  for test in @between { _ = @machine.run(edit shadow, test) }
+  @machine.probe(shadow, @victim)
+}
+
+// The polluter's new blocks stay, since the changes that are kept may point to them.
+fn Experiment.memory_with(self, is_kept: fn(Address) -> Bool) -> Shadow {
   kept = Trace {
     touches: @written.touches.filter(
       (address, _) => address >= @written.heap_start or is_kept(address)
@@ -98,9 +122,7 @@ fn Experiment.run_with(self, is_kept: fn(Address) -> Bool) -> Run {
     heap_end: @written.heap_end,
   }
 
-  var shadow = @start.recorded(@machine.image, @polluter, kept)
-  for test in @between { _ = @machine.run(edit shadow, test) }
-  @machine.probe(shadow, @victim)
+  @start.recorded(@machine.image, @polluter, kept)
 }
 
 // A test that spins can run out of steps at any line of its loop.

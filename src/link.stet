@@ -126,7 +126,10 @@ fn Aftermath.experiment(self) -> Experiment {
   }
 }
 
-fn Aftermath.decider(self) -> Address? { @experiment().decider(@suspects) }
+fn Aftermath.decider(self, suits: fn(Address) -> Bool) -> Address? {
+  @experiment().decider(@suspects, suits)
+}
+
 fn Aftermath.contributor(self) -> Address? { @experiment().contributor(@suspects) }
 
 fn Aftermath.link(self, address: Address) -> Link {
@@ -154,17 +157,38 @@ pub fn find_link(machine: Machine, order: [TestId], control: [TestId], writer: T
   claim result.is_true_in(machine, order) or result.is_true_in(machine, control)
 
   failing = Aftermath.new(machine, order, writer)
-  if failing.decider() is some(word) { return failing.link(word) }
   if not control.has(writer) {
-    return failing.link(failing.contributor() else panic("the control lacks only the polluter"))
+    word = failing.decider(word => failing.experiment().acts_like_leaving_out(word))
+      else failing.decider(_ => true)
+      else failing.contributor()
+    return failing.link(word else panic("the control lacks only the polluter"))
   }
 
+  // Putting back one of two words that have to match can remove the problem too, but only by
+  // breaking a later test as no real run does. So the first round is for faithful words.
   passing = Aftermath.new(machine, control, writer)
-  deciding = passing.decider()
-  if deciding is none and failing.contributor() is some(word) { return failing.link(word) }
-  word = deciding else passing.contributor() else panic("each test is needed")
+  for takes_any in [false, true] {
+    if failing.decider(word => takes_any or is_faithful(failing, passing, word)) is some(word) {
+      return failing.link(word)
+    }
 
-  // This word matters in the control, but it's shown by the order's read if there is one.
+    if passing.decider(word => takes_any or is_faithful(passing, failing, word)) is some(word) {
+      return control_link(failing, passing, word)
+    }
+  }
+
+  if failing.contributor() is some(word) { return failing.link(word) }
+  control_link(failing, passing, passing.contributor() else panic("each test is needed"))
+}
+
+// Whether putting back a word of this run acts like leaving the writer out, in both runs.
+fn is_faithful(this: Aftermath, other: Aftermath, word: Address) -> Bool {
+  this.experiment().acts_like_leaving_out(word)
+    and other.experiment().acts_like_leaving_out(address_in(other, this, word))
+}
+
+// This word matters in the control, but it's shown by the order's read if there is one.
+fn control_link(failing: Aftermath, passing: Aftermath, word: Address) -> Link {
   same = address_in(failing, passing, word)
   if same is some(address) and failing.readers.has(address) { return failing.link(address) }
   passing.link(word)

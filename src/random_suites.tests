@@ -200,17 +200,19 @@ const ledger = """
   func reopen; load r7, closed; if r7 == 0 goto new; load r7, r7[0]
     new:; alloc r8, 1; store r8[0], r7; store closed, r8
   end
+  func leak; load r8, opened; add r8, r8, 1; store opened, r8; end
   func io; load r8, closed; if r8 != 0 goto open; call reopen
     open:; load r7, r8[0]; add r7, r7, 1; store r8[0], r7
-    load r8, opened; add r8, r8, 1; store opened, r8; expect r7 == r8
+    call leak; expect r7 == r8
   end
   """
 
 // A relay or a session suite, most of whose tests also advance two counters that have to match.
+// A few advance only one.
 pub fn ledger_suite(seed: u64) -> Text {
   var rng = random.new(~seed), text = ledger.replace(";", "\n"), is_in_tests = false
   plain = if rng.below(2) == 0 { relay_suite(seed) } else { session_suite(seed) }
-  calls: List<Text> = ["", "", "call io", "call io", "call reopen"]
+  calls: List<Text> = ["", "", "call io", "call io", "call reopen", "call leak"]
   for line in plain.lines() {
     if is_in_tests and line.trim() == "end" { text.add("\n{pick(edit rng, calls)}") }
     text.add("\n{line}")
