@@ -612,6 +612,17 @@ test "such a counter is named if it's the leak" with scenarios {
   })
 }
 
+test "a counter that wraps at ten takes an order of ten tests" with scenarios {
+  with_tool(() => {
+    var text = "global slot; func log; load r0, slot; add r0, r0, 1; rem r0, r0, 10; store slot, r0"
+    for n in 0..999 { text.add("; end; test t{n}; call log") }
+    write_suite("s", "{text}; end; test v; load r0, slot; expect r0 < 9; end")
+    output = run_command(each("find s", "explain s v")).stdout
+    orders = output.lines().filter_map(line => line.strip_prefix("  order:"))
+    expect orders.map(order => words_of(order).size) == [10]
+  })
+}
+
 test "a victim that fails alone is cured from a start of the order" with scenarios {
   with_tool(() => {
     write_suite("login", login)

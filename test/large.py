@@ -190,6 +190,19 @@ def thirty_polluters_are_explained_quickly():
     assert explain_quickly(words, broken, expects_session) == places
 
 
+def a_counter_that_wraps_gives_short_orders_quickly():
+    log = "global slot;func log;load r0, slot;add r0, r0, 1;rem r0, r0, 10;store slot, r0;end;"
+    for size, habit in [(19_999, ""), (39_999, "call bump"), (99_989, ""), (99_989, "call bump")]:
+        report = search(COUNTER + log + "".join(
+            f"test t{n};call log;{habit};end;" for n in range(size))
+            + f"test v;{habit};load r0, slot;expect r0 < 9;end", confirmed=1)
+        for output in [report, pollution("explain", "large.suite", "v").stdout]:
+            assert {len(order.split()) for order, _ in TRIAL.findall(output)} == {9, 10}
+
+        seconds, running = cpu_seconds("find") + cpu_seconds("explain", "v"), cpu_seconds("run")
+        assert seconds < 5 + 100 * running, f"they took {seconds:.1f} s, and run {running:.1f} s"
+
+
 def group_quickly(polluters, victims):
     """Searches 100,000 tests that share a counter, and returns the headings of the reports.
 
@@ -239,4 +252,5 @@ a_counter_with_just_enough_room_is_cheap()
 many_tests_that_would_break_themselves_are_cheap()
 scratch_blocks_of_many_sizes_are_cheap()
 thirty_polluters_are_explained_quickly()
+a_counter_that_wraps_gives_short_orders_quickly()
 many_victims_are_merged_quickly()
