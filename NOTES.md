@@ -13,9 +13,10 @@ None.
 5. No victim is missed whose result changes after one other test, or when the whole suite runs
    forward or backward. Nor is one whose result changes when it's moved to the end of the suite,
    forward or backward, unless it's of the two kinds that README.md says are passed over.
-6. A printed order is short: without any one of its other tests, the problem goes away. In a
-   "pollutes" report from `explain`, the problem is that the order fails and its control passes.
-   A merged order is short if it has just the polluter and its victims.
+6. A printed order is short: without any one of its other tests, the problem goes away. So it does
+   without any stretch of tests that ends just before the polluter. In a "pollutes" report from
+   `explain`, the problem is that the order fails and its control passes. A merged order is exempt:
+   it's short if it has just the polluter and its victims.
 7. No suite can crash or hang the finder. A test that misbehaves just fails. (A suite can still need
    more memory than the computer has, which ends the program with 102.)
 8. A cure works: in the given order without its tests, the victim passes, and with any one put back,

@@ -54,6 +54,7 @@ spec fn holds(machine: Machine, victim: TestId, report: Pollution) -> Bool {
 
   is_confirmed(machine, victim, report)
     and needs_each_test(machine, victim, report)
+    and needs_each_stretch(machine, victim, report)
     and has_true_links(machine, report)
 }
 
@@ -72,6 +73,17 @@ spec fn needs_each_test(machine: Machine, victim: TestId, report: Pollution) -> 
   Pollution { polluter, polluted, .. } = report
   every at in 0..polluted.order.size - 1 {
     rest = polluted.order[..polluted.order.size - 1].without(at)
+    machine.passes_after(rest, victim) or not machine.passes_after(omit(rest, polluter), victim)
+  }
+}
+
+// Whether the same goes for any stretch of tests that ends just before the polluter.
+spec fn needs_each_stretch(machine: Machine, victim: TestId, report: Pollution) -> Bool {
+  Pollution { polluter, polluted, .. } = report
+  earlier = polluted.order[..polluted.order.size - 1]
+  at = earlier.find(polluter) else return false
+  every kept in 0..at {
+    rest = earlier[..kept] + earlier[at..]
     machine.passes_after(rest, victim) or not machine.passes_after(omit(rest, polluter), victim)
   }
 }

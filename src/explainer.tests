@@ -4,7 +4,7 @@ import ./report
 import ./assembler { assemble }
 import ./finder { find }
 import ./helpers { after_label }
-import ./random_suites { ledger_suite, random_suite, relay_suite, session_suite }
+import ./random_suites { ledger_suite, random_suite, relay_suite, session_suite, wrapping_suite }
 import ./reference { Reference, words_of }
 
 // A suite, the tests that ran before the victim, and the parts that find prints about the victim.
@@ -49,6 +49,12 @@ fn Case.check_report(self, polluter: Text, text: Str, edit tally: Tally) {
   expect not @passes_after(tests) and @passes_after(others)
   for test in others {
     expect @passes_after(omit(tests, [test])) or not @passes_after(omit(others, [test]))
+  }
+
+  place = tests.find(polluter) else panic("the order has its polluter")
+  for kept in 0..place {
+    rest = tests[..kept] + tests[place..]
+    expect @passes_after(rest) or not @passes_after(omit(rest, [polluter]))
   }
 
   if tests.last() != polluter {
@@ -159,4 +165,11 @@ test "a word that acts like leaving its test out is preferred, among many that d
   for seed in u64(0)..1500 { check_explanations(ledger_suite(seed), seed, edit tally) }
   kinds: List<Text> = ["misleading word", "no faithful word", "early polluter", "control", "["]
   expect kinds.filter(kind => (tally.get(kind) else 0) < 25) == []
+}
+
+test "explanations agree on suites whose counters wrap, where whole stretches are needless" {
+  set_time_limit(120s)
+  var tally = Tally()
+  for seed in u64(0)..500 { check_explanations(wrapping_suite(seed), seed, edit tally) }
+  expect tally[" by "] >= 100 and tally["early polluter"] >= 10
 }

@@ -106,6 +106,7 @@ spec fn holds(machine: Machine, victim: TestId, dependency: Dependency) -> Bool 
     and is_confirmed(machine, dependency)
     and has_true_leak(machine, dependency)
     and needs_each_test(machine, dependency)
+    and needs_each_stretch(machine, dependency)
 }
 
 // Whether the victim has the result that it has alone, once any one of the other tests is left out.
@@ -113,6 +114,15 @@ spec fn needs_each_test(machine: Machine, dependency: Dependency) -> Bool {
   Dependency { victim, polluted, .. } = dependency
   every at in 0..polluted.order.size - 1 {
     others = polluted.order[..polluted.order.size - 1].without(at)
+    machine.passes_after(others, victim) == machine.passes_after([], victim)
+  }
+}
+
+// Whether the same goes for any stretch of tests that ends just before the polluter.
+spec fn needs_each_stretch(machine: Machine, dependency: Dependency) -> Bool {
+  Dependency { polluter, victim, polluted, .. } = dependency
+  every kept in 0..polluted.order.size - 2 {
+    others = polluted.order[..kept] + [polluter]
     machine.passes_after(others, victim) == machine.passes_after([], victim)
   }
 }

@@ -225,6 +225,30 @@ pub fn ledger_suite(seed: u64) -> Text {
   text
 }
 
+// A suite most of whose tests advance a counter that wraps. A few read it, or a saved copy of it.
+pub fn wrapping_suite(seed: u64) -> Text {
+  var rng = random.new(seed)
+  slots = 3 + rng.below(4)
+  var text = """
+    global slot; global saved; global count
+    func log; load r0, slot; add r0, r0, 1; rem r0, r0, {slots}; store slot, r0; end
+    """
+  for test in 0..8 + rng.below(20) {
+    body = match rng.below(16) {
+      0 => "load r0, slot; store saved, r0"
+      1 => "load r0, slot; if r0 != 0 goto done; store saved, 1; done:"
+      2 => "load r0, saved; expect r0 {pick(edit rng, ["== 1", "!= 2"])}"
+      3..=4 => "load r0, slot; expect r0 {pick(edit rng, ["==", "!=", "!="])} {slots - 1}"
+      5..=8 => "call log; load r0, count; add r0, r0, 1; store count, r0"
+      else => "call log"
+    }
+
+    text.add("; test t{test}; {body}; end")
+  }
+
+  text.replace(";", "\n")
+}
+
 const victim_phrases: List<Text> = [
   "load r0, N; expect r0 < 7",
   "load r0, N; expect r0 < 7",

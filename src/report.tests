@@ -3,7 +3,7 @@ import random
 import ./assembler { assemble }
 import ./finder { find }
 import ./helpers { after_label }
-import ./random_suites { random_suite, relay_suite }
+import ./random_suites { random_suite, relay_suite, wrapping_suite }
 import ./reference { Change, Reference, Role, words_of }
 
 // Runs a random order, in which tests may repeat, and returns its lines once they've been checked.
@@ -56,6 +56,10 @@ fn check_report(reference: Reference, text: Str) -> Report {
   expect reference.passes([victim]) != passes
   for dropped in order[..order.size - 1] {
     expect reference.passes(order.filter(test => test != dropped)) != passes
+  }
+
+  for kept in 0..order.size - 2 {
+    expect reference.passes(order[..kept] + [polluter, victim]) != passes
   }
 
   variable = after_label(lines[1], "  variable: ")
@@ -176,4 +180,10 @@ test "findings agree on suites where many victims only show when they're tried l
   set_time_limit(120s)
   all = List.filled_by(3000, seed => check_find(relay_suite(u64(seed))))
   expect all.sum(findings => findings.found_last) >= 200
+}
+
+test "findings agree on suites whose counters wrap, where whole stretches are needless" {
+  set_time_limit(120s)
+  all = List.filled_by(300, seed => check_find(wrapping_suite(u64(seed))))
+  expect all.sum(findings => findings.reports.count(report => report.order.size > 3)) >= 100
 }
