@@ -57,8 +57,8 @@ None.
 - `--unconfirmed` gives one line for a test that isn't a victim: the first leftover that it reads in
   the forward run, or else in the backward one.
 - The count of suggested orders leaves out the runs of each test alone, the two runs of the whole
-  suite, all that it takes to try a test last and shrink that order, and the runs that confirm a
-  dependency and find its variable.
+  suite, all that it takes to try a test last and shrink that order, the extra runs to cut out a
+  stretch and shrink again, and the runs that confirm a dependency and find its variable.
 - `run` may be given the same test twice, but `find` never repeats a test in an order. `explain`
   refuses an order that does, even after the victim.
 - A setup that fails makes the suite a bad one, with exit code 2. It has the same step limit as a test.

@@ -90,10 +90,14 @@ pub fn Cure.new(machine: Machine, earlier: [TestId], base: [TestId], victim: Tes
   var sieve = Sieve { machine, victim, shadow: machine.fresh() }
   sieve.sift(earlier, base)
 
+  // A cure isn't an order, so it has no stretch to cut out.
   var uncounted = 0
-  tests = shrink(sieve.suspects.keys(), edit uncounted, left_out => {
-    passes_without(machine, earlier, left_out, victim)
-  })
+  tests = shrink(
+    sieve.suspects.keys(),
+    edit uncounted,
+    _ => 0,
+    left_out => passes_without(machine, earlier, left_out, victim),
+  )
 
   if not passes_without(machine, earlier, tests, victim) { panic("a run is repeatable") }
   Cure { tests, earlier, base: Set.of(base), suspects: take sieve.suspects }

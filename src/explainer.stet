@@ -161,8 +161,12 @@ fn shrink_and_confirm(
   // Shrinking is slower, and could stop at two tests that only undo each other.
   if shows_pollution(machine, [polluter], polluter, victim) { evidence = [polluter] }
   var uncounted = 0
-  earlier =
-    shrink(evidence, edit uncounted, order => { shows_pollution(machine, order, polluter, victim) })
+  earlier = shrink(
+    evidence,
+    edit uncounted,
+    order => order.find(polluter) else panic("the polluter is needed"),
+    order => shows_pollution(machine, order, polluter, victim),
+  )
 
   spec needed = earlier
   others = earlier.filter(test => test != polluter)

@@ -22,7 +22,7 @@ pub data Verdict {
   alone: Outcome,
   dependencies: List<Dependency>,  // This test is the victim of each.
   unconfirmed: LeftoverRead?,  // If it's nobody's victim, this is the first leftover that it read.
-  orders_tried: Int,  // This leaves out running it alone or last, and confirming a dependency.
+  orders_tried: Int,  // This leaves out running it alone or last, cutting stretches and confirming.
 }
 
 // Returns a verdict for each test, in the suite's order.
@@ -264,9 +264,12 @@ fn shrink_and_confirm(
   proved require passes_alone == machine.passes_after([], victim)
   claim holds(machine, victim, result)
 
-  var earlier = shrink(suspects, edit tried, order => {
-    machine.passes(machine.after(order), victim) != passes_alone
-  })
+  var earlier = shrink(
+    suspects,
+    edit tried,
+    order => order.size - 1,
+    order => machine.passes(machine.after(order), victim) != passes_alone,
+  )
 
   spec needed = earlier
   prove every at in 0..needed.size {
