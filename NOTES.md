@@ -59,6 +59,8 @@ None.
 - The count of suggested orders leaves out the runs of each test alone, the two runs of the whole
   suite, all that it takes to try a test last and shrink that order, the extra runs to cut out a
   stretch and shrink again, and the runs that confirm a dependency and find its variable.
+- Tests that differ only in their scratch blocks count as one suspect once the suite's tests, each
+  run alone, leave some word pointing to more than eight new addresses. That affects only the count.
 - `run` may be given the same test twice, but `find` never repeats a test in an order. `explain`
   refuses an order that does, even after the victim.
 - A setup that fails makes the suite a bad one, with exit code 2. It has the same step limit as a test.

@@ -24,6 +24,9 @@ takes the whole suite if you name no tests:
 
 For a long order, give `--order FILE` in place of the tests, with white space between their names.
 
+An order is short in that the problem goes away without any one of its other tests, or without any
+stretch of them that ends just before the polluter. It needn't be the shortest that shows the problem.
+
 `find --unconfirmed` also lists the tests that read a leftover but kept their result.
 
 The exit code is 1 if `find` confirms a dependency, a test fails in `run` or the victim fails in
@@ -76,7 +79,8 @@ It prints the victim's outcome, which is all if it passes. Otherwise it goes on:
 Without the cure's tests the victim passes in your order, and with any one put back it fails. Each of
 them gets a report, whose short order is drawn from yours. A `via:` line shows why another test is
 needed there: a change that it left, and a read of it in the order or else in the control. The reader
-is the victim, unless the line ends with "by".
+is the victim, unless the line ends with "by". Where it can, each line names a word for which putting
+it back acts like leaving its test out.
 
 There's a cure just when the victim would pass alone, or straight after some start of your order, or
 in one of its "needs" orders from `find` whose tests all ran before it in that sequence. Otherwise
@@ -88,7 +92,8 @@ On four cores, an order of 100,000 small tests that share a counter, with 30 pol
   tests take 10 to 15 s, and 5,000 among 10,000 take 5 s.
 - Many more tests would fail the victim, but others clean up after them. If a third of those 100,000
   do, that takes 5 s, or 14 s if each test also changes a global of its own.
-- The reports' orders are long. That's cubic: 1,000 tests that drain a pool of 500 take 9 s.
+- The reports' orders are long. That's cubic: 1,000 tests that drain a pool of 500 take 11 s, or
+  25 s if they share a counter too.
 - The victim fails alone, is slow, and shares a word such as a counter with the rest. It's then run
   after each test until it passes. One that spins for 1,000,000 steps takes 26 s after 5,000 tests.
 - The victim passes after no start of the order. The whole suite is then searched as by `find`, but for
@@ -145,7 +150,7 @@ step, and so are `end` and each word allocated. The limit can be up to 1,000,000
    run settles all the suspects that leave the victim the same values, whatever scratch blocks they
    used. This finds every dependency between two tests, whatever their places in the suite.
 2. The suite runs forward and backward. If a test's result changes, the shadow table leads back to the
-   tests behind it, and that order is shrunk until each test in it is needed.
+   tests behind it, and that order is shrunk until it's short.
 3. Each test that has no report yet is tried last: after all the others in the suite's order, and then
    in reverse. If its result changes, that order is shrunk in the same way. Two kinds of test are
    passed over. One changes its result when it runs twice in a row on a fresh machine. The other, for
@@ -159,6 +164,9 @@ On four cores, 100,000 small tests with 1,000 polluters take under a second, eve
 counter or a cache. If most of them aren't passed over in step 3, the time still grows in step with
 the suite: under a second with one counter, and 7 s with a mix of six shared words. If more than 32
 are tried last in one direction, that takes about 100 bytes for each word that each test touches.
+If they all advance a counter that wraps at ten, and a victim fails on nine, `find` and `explain` each
+print an order of ten tests in under a second.
+
 These shapes are slower:
 - Many tests read a word that many change, and few of them leave memory alike. That's quadratic: 5,000
   tests that each leave one global a different value take 2 s.
@@ -166,8 +174,12 @@ These shapes are slower:
   too, and 5,000 take 1.5 s, or 6 s if they only show when they're tried last.
 - Many tests are tried last, and leaving out each changes what the later tests read in a way of its
   own, as when each adds a different amount to a running total. That's quadratic: 5,000 take 4 s.
-- The orders are long. That's cubic: 1,000 tests that drain a pool of 500 take 10 s, and twice as
+- The orders are long. That's cubic: 1,000 tests that drain a pool of 500 take 13 s, and twice as
   many with twice the pool take eight times as long.
+- A victim depends on a counter that wraps, and also on one test far into the suite. The tests before
+  that one may all stay in the order. That's quadratic: 10,000 take 22 s, as they do in `explain`.
+- One test changes a large table, and many victims each read their own part of it. That's quadratic:
+  5,000 take 7 s.
 
 ## What's proved, and what's only tested
 
@@ -180,6 +192,7 @@ Proved of what `find`'s search returns, for any suite on which it finishes:
   restores a value isn't blamed for it. The victim then read that change. The values and lines are
   from the reported order, and a name such as `config[0]` follows pointers that the victim read.
 - Without any one of the other tests in a reported order, the victim has the result that it has alone.
+  So it has without any stretch of them that ends just before the polluter.
 - A test whose result changes when the whole suite runs forward or backward gets a report, though
   not always of each cause, or of the one in that run. If the search couldn't make one it would stop
   with a panic, and that it never does is only tested.
@@ -203,7 +216,8 @@ Proved of what `explain` works out, for any order on which it finishes:
   one of them is put back.
 - Each of those tests has a report, whose control is its order without that test. The victim fails in
   the order and passes in the control, with the outcomes that `run` works out. This holds because
-  both are run. Without any one of the order's other tests, that's no longer so.
+  both are run. Without any one of the order's other tests, or any stretch that ends just before the
+  polluter, that's no longer so.
 - The polluter has a `variable:` line, and each of those other tests a `via:` line. It names a word
   that the test left with another value than it found, and a later read of that change, in the order
   or in the control. The name, values and line numbers are from that run.
@@ -238,7 +252,8 @@ limits. What's printed is compared with a second, plain machine that runs a suit
 - That `explain` gives a cure in each case that's listed above and no other, and otherwise prints just
   what `find` does about the victim. That its cure and its orders are drawn from the given order, in
   sequence, with the polluter just before a victim that passes alone. Which word and which read each
-  line names, and all of its wording.
+  line names, including that a word is preferred if it acts like leaving its test out, and all of its
+  wording.
 
 Random line ends check that a lone CR is refused. Examples check the other errors for a bad suite or
 order, the count of suggested orders, and when a victim of a pair gets a longer order too. That the
