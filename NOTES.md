@@ -1,7 +1,10 @@
 # Notes
 
 ## Open questions about the spec
-None.
+- **Should the second try of `--grouped` keep a victim that only erases a change that's already named?**
+  Say that `a` names a counter and adds to it, and `b` then fails on it with no line of its own. We
+  count `a` as erasing `b`'s change, as it leaves another value. So if some third victim forces a
+  second try, `a` is left out of it, and the merge can be smaller than it might be.
 
 ## Rules that must always hold
 1. A dependency is called confirmed only when two actual runs give the victim different results.

@@ -79,8 +79,8 @@ It prints the victim's outcome, which is all if it passes. Otherwise it goes on:
 Without the cure's tests the victim passes in your order, and with any one put back it fails. Each of
 them gets a report, whose short order is drawn from yours. A `via:` line shows why another test is
 needed there: a change that it left, and a read of it in the order or else in the control. The reader
-is the victim, unless the line ends with "by". Where it can, each line names a word for which putting
-it back acts like leaving its test out.
+is the victim, unless the line ends with "by". Each line prefers a word that, once it's put back, makes
+the later tests end just as they would without the test that changed it.
 
 There's a cure just when the victim would pass alone, or straight after some start of your order, or
 in one of its "needs" orders from `find` whose tests all ran before it in that sequence. Otherwise
