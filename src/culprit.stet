@@ -52,7 +52,7 @@ pub fn Experiment.decider(self, suspects: [Address], suits: fn(Address) -> Bool)
 // once this word is put back. With no word, all of the changes stay.
 pub fn Experiment.acts_like_leaving_out(self, word: Address?) -> Bool {
   has_other_changes =
-    @written.touches.any((address, touch) => { address != word and touch.after != touch.before })
+    @written.touches.any((address, touch) => address != word and touch.after != touch.before)
 
   not has_other_changes
     or @failing_lines(@memory_with(address => address != word)) == @failing_lines(@start)

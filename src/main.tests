@@ -524,10 +524,11 @@ test "explain names the leak, and not one of two counters that have to match" wi
       "s",
       """
         global mode; global cache; global opened; global closed
-        func io;   load r0, opened;   add r0, r0, 1;   store opened, r0;   load r1, closed;   add r1, r1, 1;   store closed, r1;   expect r0 == r1; end
-        test sets_mode;   store mode, 1;   call io; end
-        test warms_cache;   load r2, mode;   call io;   store cache, r2; end
-        test v;   load r0, cache;   expect r0 == 0; end
+        func io; load r0, opened; add r0, r0, 1; store opened, r0
+          load r1, closed; add r1, r1, 1; store closed, r1; expect r0 == r1; end
+        test sets_mode; store mode, 1; call io; end
+        test warms_cache; load r2, mode; call io; store cache, r2; end
+        test v; load r0, cache; expect r0 == 0; end
         """,
     )
     expect run_command("explain s v") == CommandResult {
@@ -556,10 +557,11 @@ test "that's so even if only the control reads the leak" with scenarios {
       "s",
       """
         global session; global opened; global closed
-        func io;   load r0, opened;   add r0, r0, 1;   store opened, r0;   load r1, closed;   add r1, r1, 1;   store closed, r1;   expect r0 == r1; end
-        test login;   store session, 1;   call io; end
-        test logout;   store session, 0;   call io; end
-        test v;   load r2, session;   call io;   expect r2 == 1; end
+        func io; load r0, opened; add r0, r0, 1; store opened, r0
+          load r1, closed; add r1, r1, 1; store closed, r1; expect r0 == r1; end
+        test login; store session, 1; call io; end
+        test logout; store session, 0; call io; end
+        test v; load r2, session; call io; expect r2 == 1; end
         """,
     )
     expect run_command("explain s v") == CommandResult {
@@ -588,9 +590,10 @@ test "such a counter is named if it's the leak" with scenarios {
       "s",
       """
         global opened; global closed
-        func io;   load r0, opened;   add r0, r0, 1;   store opened, r0;   load r1, closed;   add r1, r1, 1;   store closed, r1;   expect r0 == r1; end
-        test leaks;   load r0, opened;   add r0, r0, 1;   store opened, r0; end
-        test v;   call io; end
+        func io; load r0, opened; add r0, r0, 1; store opened, r0
+          load r1, closed; add r1, r1, 1; store closed, r1; expect r0 == r1; end
+        test leaks; load r0, opened; add r0, r0, 1; store opened, r0; end
+        test v; call io; end
         """,
     )
     expect run_command("explain s v") == CommandResult {
@@ -1016,10 +1019,10 @@ test "a victim isn't merged once another has given its word a new block" with sc
       "s",
       """
         global x; global config
-        setup;   alloc r0, 1;   store config, r0; end
-        test p;   alloc r9, 1;   store config, 0;   store x, 1; end
-        test a;   alloc r1, 1;   store config, r1;   load r0, x;   expect r0 == 0; end
-        test b;   load r0, config;   load r1, r0[0];   load r0, x;   expect r0 == 0; end
+        setup; alloc r0, 1; store config, r0; end
+        test p; alloc r9, 1; store config, 0; store x, 1; end
+        test a; alloc r1, 1; store config, r1; load r0, x; expect r0 == 0; end
+        test b; load r0, config; load r1, r0[0]; load r0, x; expect r0 == 0; end
         """,
     )
     expect run_command("find --grouped s") == CommandResult {
@@ -1052,11 +1055,11 @@ test "the merge is tried again without a victim that does so" with scenarios {
       "s",
       """
         global config
-        setup;   alloc r0, 1;   store config, r0; end
-        test p;   alloc r9, 1;   store config, 0; end
-        test a;   load r0, config;   alloc r1, 1;   store config, r1;   free r0; end
-        test b;   load r0, config;   load r1, r0[0]; end
-        test c;   load r0, config;   load r1, r0[0]; end
+        setup; alloc r0, 1; store config, r0; end
+        test p; alloc r9, 1; store config, 0; end
+        test a; load r0, config; alloc r1, 1; store config, r1; free r0; end
+        test b; load r0, config; load r1, r0[0]; end
+        test c; load r0, config; load r1, r0[0]; end
         """,
     )
     expect run_command("find --grouped s") == CommandResult {
@@ -1091,9 +1094,9 @@ test "a victim isn't merged if it would read another value than the polluter's" 
       "s",
       """
         global x; global mode
-        test p;   store x, 1;   store mode, 1; end
-        test a;   load r1, mode;   store mode, 2;   load r0, x;   expect r0 == 0;   store mode, r1; end
-        test b;   load r0, mode;   expect r0 == 0; end
+        test p; store x, 1; store mode, 1; end
+        test a; load r1, mode; store mode, 2; load r0, x; expect r0 == 0; store mode, r1; end
+        test b; load r0, mode; expect r0 == 0; end
         """,
     )
     expect run_command("find --grouped s") == CommandResult {

@@ -73,7 +73,7 @@ fn drop_runs(
     if run_size == 1 and order.size == size_before { return order }
 
     // With a counter that wraps, only runs of certain sizes can go, so the order may stay long for
-    // ever slower passes. A stretch of under two runs is left to those.
+    // ever slower passes. A stretch of under two runs is no sign of that, so it's left to them.
     cost = order.size * (order.size / run_size)
     if cost > max_quick_pass {
       end = stretch_end(order)
@@ -131,7 +131,7 @@ test "an order is shrunk again once a stretch is cut out, and none of that is co
     showing[0],
     edit tried_with_cuts,
     tests => tests.size - 1,
-    tests => { showing.any(it => it == tests) },
+    tests => showing.any(it => it == tests),
   )
 
   expect shortest == [1, 6] and tried_with_cuts == tried
