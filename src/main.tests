@@ -1,59 +1,29 @@
-// These tests run the real main on a simulated computer.
+// These tests run the real main on a simulated computer. This file has the helpers, and tests what
+// the commands share. Each command's own tests are in a file whose name ends in _command.tests.
 import server/scenarios { CommandResult, run_command, start_command, write_file }
 import ./random_suites { random_suite }
 import ./reference { Reference, words_of }
 
 const shop: Str = embed "../examples/shop.suite"
 
-fn with_tool(scene: fn()) {
+pub const login = """
+  global config; global session
+  setup; alloc r0, 1; store r0[0], 42; store config, r0; end
+  test logs_in; load r0, config; load r1, r0[0]; store session, r1; end
+  test logs_out; store session, 0; end
+  test shows_profile; load r0, session; expect r0 == 42; end
+  test shuts_down; load r0, config; free r0; end
+  """
+
+pub fn with_tool(scene: fn()) {
   scenarios.run(main, autostart: false, files: [("shop", shop)], scene)
 }
 
-fn refused(message: Str) -> CommandResult {
+// Writes a suite in which `;` may stand for a line break.
+pub fn write_suite(path: Str, text: Str) { write_file(path, text.replace(";", "\n")) }
+
+pub fn refused(message: Str) -> CommandResult {
   CommandResult { exit_code: 2, stderr: "pollution: {message}\n" }
-}
-
-test "run takes the tests in the order that's given, or else in the suite's" with scenarios {
-  with_tool(() => {
-    expect run_command("run shop retries_by_default fails_fast")
-      == CommandResult { stdout: "retries_by_default passes\nfails_fast passes\n" }
-    expect run_command("run shop") == CommandResult {
-      exit_code: 1,
-      stdout: """
-        fails_fast passes
-        retries_patiently passes
-        retries_by_default fails at line 33: 0 == 3 is false
-        charges_tax passes
-        exports_are_tax_free passes
-        logs_in passes
-        shows_profile passes
-
-        """,
-    }
-  })
-}
-
-table Misstep | body: Str                       | message: Str {
-  pointer     | "alloc r0, 1\nexpect r0 == 0"   | "pointer@0 == 0 is false"
-  freed       | "alloc r0, 1\nfree r0\nfree r0" | "the block has been freed"
-  bounds      | "alloc r0, 1\nload r0, r0[1]"   | "index 1 is outside a block of 1 word"
-  null        | "free r0"                       | "0 isn't a pointer"
-  sum         | "alloc r0, 1\nadd r0, r0, 1"    | "a pointer was used as a number"
-  size        | "alloc r0, -1"                  | "a block can't have -1 words"
-  divide      | "div r0, 1, 0"                  | "division by zero"
-  stack       | "pop r0"                        | "the stack is empty"
-  spin        | "again:\ngoto again"            | "it ran out of steps"
-}
-
-test "each fault is explained" with scenarios {
-  with_tool(
-    () => for misstep in Misstep.all {
-      write_file("s", "test t\n{misstep.body}\nend")
-      line = misstep.body.lines().size + 1
-      expect run_command("run s")
-        == CommandResult { exit_code: 1, stdout: "t fails at line {line}: {misstep.message}\n" }
-    }
-  )
 }
 
 test "bad input exits with 2" with scenarios {
@@ -195,14 +165,6 @@ test "run replays each order that find prints, and both exit as they should" (se
         stdout: "{outcomes.join("\n")}\n",
       }
     }
-  })
-}
-
-test "run may be given the same test twice" with scenarios {
-  with_tool(() => {
-    write_file("s", "global g\ntest t\nload r0, g\nstore g, 1\nexpect r0 == 0\nend")
-    expect run_command("run s t t")
-      == CommandResult { exit_code: 1, stdout: "t passes\nt fails at line 5: 1 == 0 is false\n" }
   })
 }
 
@@ -357,41 +319,6 @@ test "a test isn't a victim if its result only changes once it has run itself" w
       """)
     expect found
       == CommandResult { stdout: "2 tests, 1 suggested order tried, 0 dependencies confirmed\n" }
-  })
-}
-
-const login = """
-  global config; global session
-  setup; alloc r0, 1; store r0[0], 42; store config, r0; end
-  test logs_in; load r0, config; load r1, r0[0]; store session, r1; end
-  test logs_out; store session, 0; end
-  test shows_profile; load r0, session; expect r0 == 42; end
-  test shuts_down; load r0, config; free r0; end
-  """
-
-// Writes a suite in which `;` may stand for a line break.
-fn write_suite(path: Str, text: Str) { write_file(path, text.replace(";", "\n")) }
-
-test "run takes its order from a file, with any white space between the names" with scenarios {
-  with_tool(() => {
-    write_suite("login", login)
-    write_file(
-      "order",
-      each(
-        "logs_in shows_profile\nlogs_out\nshows_profile\n",
-        " logs_in\r\n\tshows_profile\u{b}logs_out\u{a0}\n\nshows_profile",
-      ),
-    )
-    expect run_command("run --order order login") == CommandResult {
-      exit_code: 1,
-      stdout: """
-        logs_in passes
-        shows_profile passes
-        logs_out passes
-        shows_profile fails at line 18: 0 == 42 is false
-
-        """,
-    }
   })
 }
 
