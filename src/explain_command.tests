@@ -285,3 +285,35 @@ test "one of two counters that have to match is named if it's the leak" with sce
     }
   })
 }
+
+test "a word at the end of a list is named by both ends of its route" with scenarios {
+  with_tool(() => {
+    write_suite(
+      "s",
+      """
+        global list
+        setup; more:; alloc r1, 2; store r1[1], r0; set r0, r1; add r2, r2, 1
+          if r2 < 10 goto more; store list, r0; end
+        func last; load r1, list; more:; set r0, r1; load r1, r0[1]; if r1 != 0 goto more; end
+        test marks_last; call last; store r0[0], 7; end
+        test reads_last; call last; load r1, r0[0]; expect r1 == 0; end
+        """,
+    )
+    expect run_command("explain s reads_last") == CommandResult {
+      exit_code: 1,
+      stdout: """
+        reads_last fails at line 25: 7 == 0 is false
+
+        confirmed: marks_last pollutes reads_last
+          variable: list[1][1][1][1]...2 more...[1][1][1][0], changed from 0 to 7 at line 20, read at line 24
+          order:    marks_last reads_last
+                    -> reads_last fails at line 25: 7 == 0 is false
+          control:  reads_last
+                    -> reads_last passes
+
+        cure: leave out marks_last
+
+        """,
+    }
+  })
+}

@@ -74,17 +74,67 @@ test "harmless reads of leftovers are listed on request, and aren't confirmed" w
   })
 }
 
+test "a test that puts back half of another's changes is the polluter" with scenarios {
+  with_tool(() => {
+    found = find_in("""
+      global x; global y
+      test both; store x, 1; store y, 1; end
+      test tidy; store x, 0; end
+      test victim; load r0, x; load r1, y; expect r0 == r1; end
+      """)
+    expect found == CommandResult {
+      exit_code: 1,
+      stdout: """
+        confirmed: tidy pollutes victim
+          variable: x, changed from 1 to 0 at line 8, read at line 11
+          order:    both tidy victim
+                    -> victim fails at line 13: 0 == 1 is false
+          control:  both victim
+                    -> victim passes
+
+        3 tests, 3 suggested orders tried, 1 dependency confirmed
+
+        """,
+    }
+  })
+}
+
 test "a lock that's left held is found, though its victim never ends" with scenarios {
   with_tool(() => {
     found = find_in("""
-      limit 1000; global lock
-      test a; store lock, 1; end
-      test b; wait:; load r0, lock; if r0 != 0 goto wait; end
+      limit {each(100, 1000)}; global lock
+      test locks; store lock, 1; end
+      test waits; wait:; load r0, lock; if r0 != 0 goto wait; end
       """)
-    expect found.stdout.starts_with(
-      "confirmed: a pollutes b\n  variable: lock, changed from 0 to 1"
-    )
-    expect found.stdout.contains("-> b fails at line 8: it ran out of steps\n")
+    expect found == CommandResult {
+      exit_code: 1,
+      stdout: """
+        confirmed: locks pollutes waits
+          variable: lock, changed from 0 to 1 at line 4, read at line 8
+          order:    locks waits
+                    -> waits fails at line 8: it ran out of steps
+          control:  waits
+                    -> waits passes
+
+        2 tests, 1 suggested order tried, 1 dependency confirmed
+
+        """,
+    }
+  })
+}
+
+test "tests that differ only in their scratch blocks cost each victim one order" with scenarios {
+  with_tool(() => {
+    var text = """
+      global cache
+      func get; load r0, cache; if r0 != 0 goto hit; alloc r0, 1; store cache, r0; hit:; end
+      """
+    for n in 1..=9 {
+      text.add("; test t{n}; alloc r1, {n}; call get; free r1; end")
+    }
+
+    expect find_in(text)
+      == CommandResult { stdout: "9 tests, 9 suggested orders tried, 0 dependencies confirmed\n" }
   })
 }
 

@@ -398,3 +398,56 @@ test "a merge is tried again without a victim that gives the word a new block" w
     }
   })
 }
+
+test "a second try leaves out a victim that adds to a later one's counter" with scenarios {
+  with_tool(() => {
+    write_suite(
+      "s",
+      """
+        global count; global x
+        test p; store count, 10; store x, 1; end
+        test resets; load r0, x; store x, 0; expect r0 == 0; end
+        test a; load r0, count; add r0, r0, 1; store count, r0; expect r0 < 5; end
+        test b; load r0, count; expect r0 < 5; end
+        test c; load r0, x; expect r0 == 0; end
+        test d; load r0, x; expect r0 == 0; end
+        test e; load r0, x; expect r0 == 0; end
+        """,
+    )
+    expect run_command("find --grouped s") == CommandResult {
+      exit_code: 1,
+      stdout: """
+        confirmed: p pollutes 4 tests
+          variable: count, changed from 0 to 10 at line 4, read at line 19 by b
+          variable: x, changed from 0 to 1 at line 5, read at line 23 by c
+          order:    p b c d e
+                    -> b fails at line 20: 10 < 5 is false
+                    -> c fails at line 24: 1 == 0 is false
+                    -> d fails at line 28: 1 == 0 is false
+                    -> e fails at line 32: 1 == 0 is false
+          control:  b c d e
+                    -> b passes
+                    -> c passes
+                    -> d passes
+                    -> e passes
+
+        confirmed: p pollutes resets
+          variable: x, changed from 0 to 1 at line 5, read at line 8
+          order:    p resets
+                    -> resets fails at line 10: 1 == 0 is false
+          control:  resets
+                    -> resets passes
+
+        confirmed: p pollutes a
+          variable: count, changed from 0 to 10 at line 4, read at line 13
+          order:    p a
+                    -> a fails at line 16: 11 < 5 is false
+          control:  a
+                    -> a passes
+
+        7 tests, 11 suggested orders tried, 6 dependencies confirmed
+
+        """,
+    }
+  })
+}

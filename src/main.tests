@@ -37,6 +37,13 @@ test "bad input exits with 2" with scenarios {
   })
 }
 
+test "find refuses a suite whose setup fails" with scenarios {
+  with_tool(() => {
+    write_suite("s", "setup; pop r0; end; test t; end")
+    expect run_command("find s") == refused("s:2: the setup fails: the stack is empty")
+  })
+}
+
 test "lost output exits with 3" with scenarios {
   with_tool(() => {
     process = start_command(each("run shop", "find shop", "explain shop logs_in"))

@@ -75,3 +75,33 @@ test "run gives the reason for each kind of fault" with scenarios {
     }
   )
 }
+
+test "run goes on after each test that fails" with scenarios {
+  with_tool(() => {
+    write_suite(
+      "s",
+      """
+        test wraps; add r0, 9223372036854775807, 1; expect r0 > 0; end
+        test rounds; div r0, -7, 2; push r0; expect r0 == -3; end
+        test pops; pop r0; end
+        test divides; rem r1, 1, r0; end
+        test overruns; alloc r0, 2; store r0[2], 1; end
+        test mixes; alloc r0, 1; add r0, r0, 1; end
+        test asks_for_nothing; alloc r0, 0; end
+        """,
+    )
+    expect run_command("run s") == CommandResult {
+      exit_code: 1,
+      stdout: """
+        wraps fails at line 3: -9223372036854775808 > 0 is false
+        rounds passes
+        pops fails at line 11: the stack is empty
+        divides fails at line 14: division by zero
+        overruns fails at line 18: index 2 is outside a block of 2 words
+        mixes fails at line 22: a pointer was used as a number
+        asks_for_nothing fails at line 25: a block can't have 0 words
+
+        """,
+    }
+  })
+}
