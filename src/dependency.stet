@@ -132,9 +132,17 @@ fn find_leak(machine: Machine, start: Shadow, polluter: TestId, victim: TestId) 
     if is_changed and touch.read_at is not none { address } else { none }
   })
 
-  changes_fail = victim_run.outcome is not :passed
-  experiment = Experiment { machine, start, written, polluter, between: [], victim, changes_fail }
-  address = experiment.culprit(suspects)
+  experiment = Experiment {
+    machine,
+    start,
+    written,
+    writer: polluter,
+    between: [],
+    victim,
+    changes_fail: victim_run.outcome is not :passed,
+  }
+
+  address = experiment.word_for_find(suspects)
   change = written.touches[address]
   Leak {
     variable: variable_at(victim_run.trace, address),

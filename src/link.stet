@@ -119,7 +119,7 @@ fn Aftermath.experiment(self) -> Experiment {
     machine: @machine,
     start: @start,
     written: @written,
-    polluter: @order[@at],
+    writer: @order[@at],
     between: @order[@at + 1..@order.size - 1],
     victim: @order[@order.size - 1],
     changes_fail: @victim_fails,
@@ -127,10 +127,10 @@ fn Aftermath.experiment(self) -> Experiment {
 }
 
 fn Aftermath.decider(self, suits: fn(Address) -> Bool) -> Address? {
-  @experiment().decider(@suspects, suits)
+  @experiment().deciding_word(@suspects, suits)
 }
 
-fn Aftermath.contributor(self) -> Address? { @experiment().contributor(@suspects) }
+fn Aftermath.contributor(self) -> Address? { @experiment().fallback_for_explain(@suspects) }
 
 fn Aftermath.link(self, address: Address) -> Link {
   claim result.writer == @order[@at] and result.is_true_in(@machine, @order)
