@@ -126,12 +126,6 @@ fn Aftermath.experiment(self) -> Experiment {
   }
 }
 
-fn Aftermath.decider(self, suits: fn(Address) -> Bool) -> Address? {
-  @experiment().deciding_word(@suspects, suits)
-}
-
-fn Aftermath.contributor(self) -> Address? { @experiment().fallback_for_explain(@suspects) }
-
 fn Aftermath.link(self, address: Address) -> Link {
   claim result.writer == @order[@at] and result.is_true_in(@machine, @order)
 
@@ -150,41 +144,51 @@ fn Aftermath.link(self, address: Address) -> Link {
   Link { writer: @order[@at], reader: @order[position], leak }
 }
 
+// The kinds of word that a link may name, best first. Putting back one of two words that have to
+// match can decide the result too, but only by breaking a later test as no real run does. That's
+// why a word is preferred if it also acts like leaving the writer out.
+type Preference = decides_like_leaving_out | decides | fallback
+
 // The victim has to fail in the order and pass in the control, and the writer has to be needed for
 // that. So its changes decide the result of at least one of them.
 pub fn find_link(machine: Machine, order: [TestId], control: [TestId], writer: TestId) -> Link {
   claim result.writer == writer
   claim result.is_true_in(machine, order) or result.is_true_in(machine, control)
 
-  failing = Aftermath.new(machine, order, writer)
-  if not control.has(writer) {
-    word = failing.decider(word => failing.experiment().acts_like_leaving_out(word))
-      else failing.decider(_ => true)
-      else failing.contributor()
-    return failing.link(word else panic("the control lacks only the polluter"))
+  // Every writer but the polluter is in the control too.
+  in_order = Aftermath.new(machine, order, writer)
+  in_control: Aftermath? = if control.has(writer) {
+    Aftermath.new(machine, control, writer)
+  } else {
+    none
   }
 
-  // Putting back one of two words that have to match can remove the problem too, but only by
-  // breaking a later test as no real run does. So the first round is for faithful words.
-  passing = Aftermath.new(machine, control, writer)
-  for takes_any in [false, true] {
-    if failing.decider(word => takes_any or is_faithful(failing, passing, word)) is some(word) {
-      return failing.link(word)
-    }
-
-    if passing.decider(word => takes_any or is_faithful(passing, failing, word)) is some(word) {
-      return control_link(failing, passing, word)
+  for preference in Preference.all {
+    if in_order.word(preference, in_control) is some(word) { return in_order.link(word) }
+    if in_control is some(passing) and passing.word(preference, in_order) is some(word) {
+      return control_link(in_order, passing, word)
     }
   }
 
-  if failing.contributor() is some(word) { return failing.link(word) }
-  control_link(failing, passing, passing.contributor() else panic("each test is needed"))
+  panic("each test is needed")
 }
 
-// Whether putting back a word of this run acts like leaving the writer out, in both runs.
-fn is_faithful(this: Aftermath, other: Aftermath, word: Address) -> Bool {
-  this.experiment().acts_like_leaving_out(word)
-    and other.experiment().acts_like_leaving_out(address_in(other, this, word))
+// Returns a word of this kind from this run. `other` is the writer's other run, if it has one.
+fn Aftermath.word(self, preference: Preference, other: read Aftermath?) -> Address? {
+  experiment = @experiment()
+  match preference {
+    :decides_like_leaving_out =>
+      experiment.deciding_word(@suspects, word => @acts_like_leaving_out(word, other))
+    :decides => experiment.deciding_word(@suspects, _ => true)
+    :fallback => experiment.fallback_for_explain(@suspects)
+  }
+}
+
+// Whether putting back a word of this run acts like leaving the writer out, in each of its runs.
+fn Aftermath.acts_like_leaving_out(self, word: Address, other: read Aftermath?) -> Bool {
+  if not @experiment().acts_like_leaving_out(word) { return false }
+  other_run = other else return true
+  other_run.experiment().acts_like_leaving_out(address_in(other_run, self, word))
 }
 
 // This word matters in the control, but it's shown by the order's read if there is one.
