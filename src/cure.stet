@@ -6,7 +6,7 @@
 // undo what a suspect did, so the suspects are then shrunk to those that have to stay out.
 import ./machine { Machine }
 import ./shadow { Shadow, Trace }
-import ./shrink { shrink }
+import ./shrink { shrink_set }
 import ./suite { TestId }
 
 // Returns the shortest start of the order after which the victim passes, which may be empty.
@@ -89,16 +89,10 @@ pub fn Cure.new(machine: Machine, earlier: [TestId], base: [TestId], victim: Tes
 
   var sieve = Sieve { machine, victim, shadow: machine.fresh() }
   sieve.sift(earlier, base)
-
-  // A cure isn't an order, so it has no stretch to cut out.
-  var uncounted = 0
-  tests = shrink(
+  tests = shrink_set(
     sieve.suspects.keys(),
-    edit uncounted,
-    _ => 0,
     left_out => passes_without(machine, earlier, left_out, victim),
   )
-
   if not passes_without(machine, earlier, tests, victim) { panic("a run is repeatable") }
   Cure { tests, earlier, base: Set.of(base), suspects: take sieve.suspects }
 }

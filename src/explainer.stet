@@ -6,7 +6,7 @@ import ./finder { Verdict, find_for, is_true_of }
 import ./link { Link, find_link }
 import ./machine { Machine }
 import ./processor { Outcome }
-import ./shrink { shrink }
+import ./shrink { shrink_order }
 import ./suite { TestId }
 
 // The report on one test of a cure. `via` has a link for each of the control's other tests.
@@ -160,13 +160,11 @@ fn shrink_and_confirm(
 
   // Shrinking is slower, and could stop at two tests that only undo each other.
   if shows_pollution(machine, [polluter], polluter, victim) { evidence = [polluter] }
-  var uncounted = 0
-  earlier = shrink(
+  earlier = shrink_order(
     evidence,
-    edit uncounted,
     order => order.find(polluter) else panic("the polluter is needed"),
     order => shows_pollution(machine, order, polluter, victim),
-  )
+  ).tests
 
   spec needed = earlier
   others = earlier.filter(test => test != polluter)

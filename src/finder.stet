@@ -5,7 +5,7 @@ import ./machine { Machine }
 import ./pairs { Survey }
 import ./processor { Outcome }
 import ./shadow { Shadow, Trace }
-import ./shrink { shrink }
+import ./shrink { shrink_order }
 import ./suite { TestId }
 import ./sweep { LeftoverRead, Sweep }
 import ./timeline { Timeline }
@@ -73,8 +73,7 @@ pub fn find_for(machine: Machine, victim: TestId) -> Verdict {
   for sweep in sweeps {
     if not is_worth_trying_last(machine, survey, sweep, victim) { continue }
     history = sweep.try_last(machine, victim, passes_alone) else continue
-    var uncounted = 0
-    dependency = shrink_and_confirm(machine, history, victim, passes_alone, edit uncounted)
+    dependency = shrink_and_confirm(machine, history, victim, passes_alone).dependency
     return Verdict { ..verdict, dependencies: [dependency], unconfirmed: none }
   }
 
@@ -178,8 +177,9 @@ fn follow_sweeps(machine: Machine, sweeps: [Sweep], victim: TestId, by_pairs: Ve
       if machine.passes(machine.after(others), victim) != passes_alone { suspects = others }
     }
 
-    dependency = shrink_and_confirm(machine, suspects, victim, passes_alone, edit orders_tried)
-    if not known.has(dependency.polluter) { dependencies.push(dependency) }
+    finding = shrink_and_confirm(machine, suspects, victim, passes_alone)
+    orders_tried += finding.orders_tried
+    if not known.has(finding.dependency.polluter) { dependencies.push(finding.dependency) }
   }
 
   leftovers = sweeps.filter_map(sweep => sweep.steps[victim].first_leftover)
@@ -233,8 +233,7 @@ fn add_reports(
 
   found = parallel.filled_by(tests.size, at => {
     (victim, history) = (tests[at], try histories[at])
-    var uncounted = 0
-    some(shrink_and_confirm(machine, history, victim, survey.passes_alone(victim), edit uncounted))
+    some(shrink_and_confirm(machine, history, victim, survey.passes_alone(victim)).dependency)
   })
 
   for at, victim in tests {
@@ -253,29 +252,32 @@ fn is_worth_trying_last(machine: Machine, survey: Survey, sweep: Sweep, test: Te
     and machine.passes(survey.solos[test].shadow, test) == passes_alone
 }
 
+// A dependency, and the number of suggested orders that it took to make its order short.
+data Finding { dependency: Dependency, orders_tried: Int }
+
 // The suspects have to change the victim's result when they all run before it.
 fn shrink_and_confirm(
   machine: Machine,
   take suspects: List<TestId>,
   victim: TestId,
   passes_alone: Bool,
-  edit tried: Int,
-) -> Dependency {
+) -> Finding {
   proved require passes_alone == machine.passes_after([], victim)
-  claim holds(machine, victim, result)
+  claim holds(machine, victim, result.dependency)
 
-  var earlier = shrink(
+  short = shrink_order(
     suspects,
-    edit tried,
     order => order.size - 1,
     order => machine.passes(machine.after(order), victim) != passes_alone,
   )
 
+  var earlier = take short.tests
   spec needed = earlier
   prove every at in 0..needed.size {
     machine.passes_after(needed.without(at), victim) == passes_alone
   }
 
   polluter = earlier.pop() else panic("the victim's result differs from its result alone")
-  confirm(machine, earlier, polluter, victim) else panic("each test is needed")
+  dependency = confirm(machine, earlier, polluter, victim) else panic("each test is needed")
+  Finding { dependency, orders_tried: short.orders_tried }
 }
