@@ -4,7 +4,6 @@ import ./dependency { Dependency, confirm, has_true_leak, is_confirmed }
 import ./machine { Machine }
 import ./pairs { Survey }
 import ./processor { Outcome }
-import ./shadow { Shadow, Trace }
 import ./shrink { shrink_order }
 import ./suite { TestId }
 import ./sweep { LeftoverRead, Sweep }
@@ -20,9 +19,9 @@ const max_histories_held = 64
 // What was learned about one test.
 pub data Verdict {
   alone: Outcome,
-  dependencies: List<Dependency>,  // This test is the victim of each.
-  unconfirmed: LeftoverRead?,  // If it's nobody's victim, this is the first leftover that it read.
-  orders_tried: Int,  // This leaves out running it alone or last, cutting stretches and confirming.
+  dependencies: List<Dependency> = [],  // This test is the victim of each.
+  unconfirmed: LeftoverRead? = none,    // The first leftover that it read, if it's nobody's victim.
+  orders_tried: Int = 0,                // NOTES.md says which orders are counted.
 }
 
 // Returns a verdict for each test, in the suite's order.
@@ -32,52 +31,69 @@ pub fn find(machine: Machine) -> List<Verdict> {
 
   // No victim is missed whose result changes when the whole suite runs forward or backward.
   claim every victim, verdict in result {
-    if verdict.dependencies.is_empty() {
-      tests = machine.all_tests()
-      passes_alone = machine.passes_after([], victim)
-      machine.passes_after(tests[..victim], victim) == passes_alone
-        and machine.passes_after(tests.reversed()[..tests.size - 1 - victim], victim)
-          == passes_alone
-    }
+    if verdict.dependencies.is_empty() { keeps_result_in_suite(machine, victim) }
   }
 
-  survey = Survey.new(machine)
-  tests = machine.all_tests()
-  by_pairs = parallel.map(tests, victim => try_pairs(machine, survey, victim))
-  sweeps = [run_sweep(machine, tests, by_pairs), run_sweep(machine, tests.reversed(), by_pairs)]
-  var verdicts =
-    parallel.map(tests, victim => follow_sweeps(machine, sweeps, victim, by_pairs[victim]))
-
-  try_each_last(machine, survey, sweeps[0], edit verdicts)
-  try_each_last(machine, survey, sweeps[1], edit verdicts)
-  verdicts
+  search(machine, :all)
 }
 
 // Returns the verdict that `find` gives this test, without the cost of searching for the others.
 pub fn find_for(machine: Machine, victim: TestId) -> Verdict {
   claim is_true_of(machine, victim, result)
 
-  survey = Survey.new(machine)
-  tests = machine.all_tests()
-  by_pairs = try_pairs(machine, survey, victim)
-  sweeps = [tests, tests.reversed()].map(order => {
-    Sweep.new(machine, order, (test, shadow, trace) => {
-      test == victim and meets_a_pair(by_pairs, shadow, trace)
-    })
-  })
+  search(machine, :only(victim))[victim]
+}
 
-  verdict = follow_sweeps(machine, sweeps, victim, by_pairs)
-  if not verdict.dependencies.is_empty() { return verdict }
+// The tests whose dependencies are sought.
+type Victims = all | only(TestId)
 
-  passes_alone = survey.passes_alone(victim)
-  for sweep in sweeps {
-    if not is_worth_trying_last(machine, survey, sweep, victim) { continue }
-    history = sweep.try_last(machine, victim, passes_alone) else continue
-    dependency = shrink_and_confirm(machine, history, victim, passes_alone).dependency
-    return Verdict { ..verdict, dependencies: [dependency], unconfirmed: none }
+fn Victims.has(self, test: TestId) -> Bool {
+  match self {
+    :all => true
+    :only(victim) => test == victim
+  }
+}
+
+// Returns a verdict for each test. That of one that isn't sought has just its outcome alone.
+fn search(machine: Machine, victims: Victims) -> List<Verdict> {
+  claim result.size == machine.suite.tests.size
+  claim every victim, verdict in result { is_true_of(machine, victim, verdict) }
+  claim every victim, verdict in result {
+    if victims.has(victim) and verdict.dependencies.is_empty() {
+      keeps_result_in_suite(machine, victim)
+    }
   }
 
-  verdict
+  survey = Survey.new(machine)
+  tests = machine.all_tests()
+  by_pairs = parallel.map(tests, test => {
+    if victims.has(test) {
+      try_pairs(machine, survey, test)
+    } else {
+      Verdict { alone: survey.solos[test].outcome }
+    }
+  })
+
+  sweeps = [run_sweep(machine, tests, by_pairs), run_sweep(machine, tests.reversed(), by_pairs)]
+  var verdicts = parallel.map(tests, test => {
+    if victims.has(test) {
+      follow_sweeps(machine, sweeps, test, by_pairs[test])
+    } else {
+      by_pairs[test]
+    }
+  })
+
+  try_each_last(machine, survey, sweeps[0], victims, edit verdicts)
+  try_each_last(machine, survey, sweeps[1], victims, edit verdicts)
+  verdicts
+}
+
+// Whether the test has the result that it has alone, when the whole suite runs in either direction.
+spec fn keeps_result_in_suite(machine: Machine, victim: TestId) -> Bool {
+  tests = machine.all_tests()
+  passes_alone = machine.passes_after([], victim)
+  machine.passes_after(tests[..victim], victim) == passes_alone
+    and machine.passes_after(tests.reversed()[..tests.size - 1 - victim], victim) == passes_alone
 }
 
 pub spec fn is_true_of(machine: Machine, victim: TestId, verdict: Verdict) -> Bool {
@@ -143,11 +159,9 @@ fn run_sweep(machine: Machine, order: [TestId], by_pairs: [Verdict]) -> Sweep {
     every at in 0..later { order[at] != order[later] }
   }
 
-  Sweep.new(machine, order, (test, shadow, trace) => meets_a_pair(by_pairs[test], shadow, trace))
-}
-
-fn meets_a_pair(by_pairs: Verdict, shadow: Shadow, trace: Trace) -> Bool {
-  by_pairs.dependencies.any(dependency => dependency.is_met_in(shadow, trace))
+  Sweep.new(machine, order, (test, shadow, trace) => {
+    by_pairs[test].dependencies.any(dependency => dependency.is_met_in(shadow, trace))
+  })
 }
 
 // Adds a longer order for each sweep in which the victim's pairs don't account for its result.
@@ -167,7 +181,7 @@ fn follow_sweeps(machine: Machine, sweeps: [Sweep], victim: TestId, by_pairs: Ve
   for sweep in sweeps {
     step = sweep.steps[victim]
     if step.passed == passes_alone { continue }
-    if step.is_explained and has_pairs { continue }
+    if step.reads_known_leak and has_pairs { continue }
 
     // The known polluters are left out if they can be, or the order might shrink to one of them.
     var suspects = sweep.history(victim)
@@ -188,32 +202,40 @@ fn follow_sweeps(machine: Machine, sweeps: [Sweep], victim: TestId, by_pairs: Ve
 }
 
 // Gives each test that has no report one, if its result changes after all the sweep's other tests.
-fn try_each_last(machine: Machine, survey: Survey, sweep: Sweep, edit verdicts: [Verdict]) {
+fn try_each_last(
+  machine: Machine,
+  survey: Survey,
+  sweep: Sweep,
+  victims: Victims,
+  edit verdicts: [Verdict],
+) {
   proved require survey.has_outcomes_of(machine)
   proved require every victim, verdict in verdicts { is_true_of(machine, victim, verdict) }
   claim adds_true_reports(machine, old verdicts, verdicts)
 
   // The timeline's gap moves most cheaply between tests that make the same common changes.
   candidates = parallel.filter(survey.tests_by_crowd(), test => {
-    verdicts[test].dependencies.is_empty() and is_worth_trying_last(machine, survey, sweep, test)
+    victims.has(test)
+      and verdicts[test].dependencies.is_empty()
+      and is_worth_trying_last(machine, survey, sweep, test)
   })
 
-  if candidates.size <= max_whole_runs {
-    histories = parallel.map(candidates, victim => {
-      sweep.try_last(machine, victim, survey.passes_alone(victim))
-    })
-
-    add_reports(machine, survey, candidates, histories, edit verdicts)
-    return
+  order = sweep.steps.keys()
+  var timeline: Timeline? = if candidates.size > max_whole_runs {
+    Timeline.new(machine, order)
+  } else {
+    none
   }
 
-  order = sweep.steps.keys()
-  var timeline = Timeline.new(machine, order)
   for batch in candidates.chunks(max_histories_held) {
-    histories = batch.map(victim => {
-      timeline.move_gap(sweep.steps[victim].position)
-      timeline.history_if_changed(survey.passes_alone(victim))
-    })
+    histories = if edit timeline is some(run) {
+      batch.map(victim => {
+        run.move_gap(sweep.steps[victim].position)
+        run.history_if_changed(survey.passes_alone(victim))
+      })
+    } else {
+      parallel.map(batch, victim => sweep.try_last(machine, victim, survey.passes_alone(victim)))
+    }
 
     add_reports(machine, survey, batch, histories, edit verdicts)
   }

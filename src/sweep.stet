@@ -12,7 +12,7 @@ pub data LeftoverRead { variable: Variable, changed_by: TestId, line: Size }
 pub data Step {
   position: Size,
   passed: Bool,
-  is_explained: Bool,
+  reads_known_leak: Bool,
   sources: List<TestId>,
   first_leftover: LeftoverRead?,
 }
@@ -20,11 +20,11 @@ pub data Step {
 // The steps are in the order in which they ran, and `end` is what they left behind.
 pub type Sweep { pub readonly steps: Map<TestId, Step>, pub readonly end: Shadow }
 
-// `is_explained` says whether a test's run meets a dependency that's already known.
+// `reads_known_leak` says whether a test's run read a reported variable as its polluter left it.
 pub fn Sweep.new(
   machine: Machine,
   order: [TestId],
-  is_explained: pure fn(TestId, Shadow, Trace) -> Bool,
+  reads_known_leak: pure fn(TestId, Shadow, Trace) -> Bool,
 ) -> Sweep {
   proved require every later in 0..order.size {
     every at in 0..later { order[at] != order[later] }
@@ -52,7 +52,7 @@ pub fn Sweep.new(
     steps[test] = Step {
       position,
       passed: run.outcome is :passed,
-      is_explained: is_explained(test, shadow, run.trace),
+      reads_known_leak: reads_known_leak(test, shadow, run.trace),
       sources: sources.keys(),
       first_leftover: first_leftover(machine, shadow, run.trace),
     }
