@@ -2,12 +2,13 @@
 import parallel
 import ./cure { Cure, is_cure, passing_start }
 import ./dependency { Trial, reproduces, run_trial }
-import ./finder { Verdict, find_for, is_true_of }
+import ./finder { find_for }
 import ./link { Link, find_link }
 import ./machine { Machine }
 import ./processor { Outcome }
 import ./shrink { shrink_order }
 import ./suite { TestId }
+import ./verdict { Verdict, is_true_of }
 
 // The report on one test of a cure. `via` has a link for each of the control's other tests.
 pub data Pollution {

@@ -4,12 +4,12 @@
 // order and its control are both run, and a victim that they don't show keeps its own report.
 import parallel
 import ./dependency { Dependency, Leak }
-import ./finder { Verdict }
 import ./machine { Machine, Run }
 import ./processor { Outcome }
 import ./report { change_text }
 import ./shadow { Address, Trace, Word }
 import ./suite { TestId }
+import ./verdict { Verdict }
 
 // A victim that passes in its group's control, and has this outcome in its order.
 pub data Member {

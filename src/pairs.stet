@@ -5,10 +5,12 @@
 // so in effect has every other that leaves the same values in the words that the victim just read.
 import parallel
 import ./crowds { Crowds, Suspect }
+import ./dependency { Dependency, confirm }
 import ./machine { Machine, Run }
 import ./processor { Outcome }
 import ./shadow { Address, Shadow, Trace, Word }
 import ./suite { TestId }
+import ./verdict { Verdict, is_true_of }
 
 // Scratch blocks move the blocks after them, and each address then costs every victim an order. So
 // past this many for one word, the solos are compacted. The reports are the same either way. It
@@ -110,4 +112,17 @@ fn Survey.view(self, test: TestId, trace: Trace, end: Address) -> List<(Address,
 
   seen.sort_by(entry => entry.0)
   seen
+}
+
+// Starts the victim's verdict, with a dependency on each test that changes its result by itself.
+pub fn try_pairs(machine: Machine, survey: Survey, victim: TestId) -> Verdict {
+  proved require survey.has_outcomes_of(machine)
+  claim is_true_of(machine, victim, result)
+
+  var dependencies = List<Dependency>(), orders_tried = 0
+  for polluter in survey.polluters_of(machine, victim, edit orders_tried) {
+    dependencies.push(confirm(machine, [], polluter, victim) else panic("a run is repeatable"))
+  }
+
+  Verdict { alone: survey.solos[victim].outcome, dependencies, unconfirmed: none, orders_tried }
 }

@@ -1,15 +1,14 @@
 // The words that the program prints.
 import ./dependency { Dependency, Leak, Trial }
 import ./explainer { Explanation, Pollution }
-import ./finder { Verdict }
 import ./group { Group, keeps_own_report, merged_pairs }
 import ./link { Link }
 import ./machine { Machine }
 import ./processor { Fault, Outcome }
 import ./shadow { Word }
 import ./suite { TestId }
-import ./sweep { LeftoverRead }
 import ./variable { Variable }
+import ./verdict { LeftoverRead, Verdict }
 
 // A long route, as through a linked list, is shown by this many indexes at each end.
 const route_end_size = 4

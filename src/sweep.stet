@@ -3,10 +3,8 @@
 import ./machine { Machine }
 import ./shadow { Shadow, Trace, fresh_value }
 import ./suite { TestId }
-import ./variable { Variable, variable_at }
-
-// A read of a word that doesn't have its fresh value.
-pub data LeftoverRead { variable: Variable, changed_by: TestId, line: Size }
+import ./variable { variable_at }
+import ./verdict { LeftoverRead, Verdict, dependency_among, is_true_of }
 
 // A test's sources are the last changers of the words that it read.
 pub data Step {
@@ -97,4 +95,57 @@ pub fn Sweep.try_last(self, machine: Machine, test: TestId, passes_alone: Bool) 
   others = @steps.keys().filter(other => other != test)
   moved = Sweep.new(machine, others + [test], (_, _, _) => false)
   if moved.steps[test].passed == passes_alone { none } else { moved.history(test) }
+}
+
+// `by_pairs` has each test's verdict from the search for pairs.
+pub fn run_sweep(machine: Machine, order: [TestId], by_pairs: [Verdict]) -> Sweep {
+  proved require every later in 0..order.size {
+    every at in 0..later { order[at] != order[later] }
+  }
+
+  Sweep.new(machine, order, (test, shadow, trace) => {
+    by_pairs[test].dependencies.any(dependency => dependency.is_met_in(shadow, trace))
+  })
+}
+
+// Adds a longer order for each sweep in which the victim's pairs don't account for its result.
+pub fn follow_sweeps(
+  machine: Machine,
+  sweeps: [Sweep],
+  victim: TestId,
+  by_pairs: Verdict,
+) -> Verdict {
+  proved require is_true_of(machine, victim, by_pairs)
+  claim is_true_of(machine, victim, result)
+  claim if result.dependencies.is_empty() {
+    every sweep in sweeps {
+      sweep.steps.get(victim)?.passed == machine.passes_after([], victim)
+    }
+  }
+
+  var dependencies = by_pairs.dependencies, orders_tried = by_pairs.orders_tried
+  passes_alone = by_pairs.alone is :passed
+  has_pairs = not dependencies.is_empty()
+  known = Set.of(dependencies.map(dependency => dependency.polluter))
+  for sweep in sweeps {
+    step = sweep.steps[victim]
+    if step.passed == passes_alone { continue }
+    if step.reads_known_leak and has_pairs { continue }
+
+    // The known polluters are left out if they can be, or the order might shrink to one of them.
+    var suspects = sweep.history(victim)
+    others = suspects.filter(test => not known.has(test))
+    if others.size < suspects.size {
+      orders_tried += 1
+      if machine.passes(machine.after(others), victim) != passes_alone { suspects = others }
+    }
+
+    finding = dependency_among(machine, suspects, victim, passes_alone)
+    orders_tried += finding.orders_tried
+    if not known.has(finding.dependency.polluter) { dependencies.push(finding.dependency) }
+  }
+
+  leftovers = sweeps.filter_map(sweep => sweep.steps[victim].first_leftover)
+  unconfirmed: LeftoverRead? = if dependencies.is_empty() { leftovers.first() } else { none }
+  Verdict { alone: by_pairs.alone, dependencies, unconfirmed, orders_tried }
 }
