@@ -1,24 +1,14 @@
 // Confirms a dependency by running the victim with and without its polluter, and finds the variable
 // that makes the difference. However a search came by its suspicion, this has the last word.
 import ./culprit { Experiment }
+import ./leak { Leak }
 import ./machine { Machine }
 import ./processor { Outcome }
 import ./shadow { Address, Shadow, Trace, Word }
 import ./suite { TestId }
-import ./variable { Variable, variable_at }
 
 // An order, and the outcome of its last test.
 pub data Trial { order: List<TestId>, outcome: Outcome }
-
-// A change that the polluter left behind and the victim read.
-pub data Leak {
-  variable: Variable,
-  address: Address,
-  before: Word,
-  after: Word,
-  written_at: Size,
-  read_at: Size,
-}
 
 pub data Dependency {
   polluter: TestId,
@@ -142,14 +132,5 @@ fn find_leak(machine: Machine, start: Shadow, polluter: TestId, victim: TestId) 
     changes_fail: victim_run.outcome is not :passed,
   }
 
-  address = experiment.word_for_find(suspects)
-  change = written.touches[address]
-  Leak {
-    variable: variable_at(victim_run.trace, address),
-    address,
-    before: change.before,
-    after: change.after,
-    written_at: change.written_at else panic("a word only changes if it's written"),
-    read_at: victim_run.trace.touches[address].read_at else panic("each suspect was read"),
-  }
+  Leak.between(written, victim_run.trace, experiment.word_for_find(suspects))
 }

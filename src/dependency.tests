@@ -1,5 +1,6 @@
 import random
 import ./helpers { boot }
+import ./variable { Variable }
 
 // Returns the variable by which the suite's first test changes the result of its second.
 fn blamed(text: Str) -> Variable? { confirm(boot(text), [], 0, 1)?.leak.variable }

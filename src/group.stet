@@ -3,7 +3,8 @@
 // Each victim was confirmed by itself, but in one order they can disturb each other. So the merged
 // order and its control are both run, and a victim that they don't show keeps its own report.
 import parallel
-import ./dependency { Dependency, Leak }
+import ./dependency { Dependency }
+import ./leak { Leak }
 import ./machine { Machine, Run }
 import ./processor { Outcome }
 import ./report { change_text }

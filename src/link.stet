@@ -1,10 +1,9 @@
 // Shows why a test is needed in a report, by a change that it left and a later test's read of it.
 import ./culprit { Experiment }
-import ./dependency { Leak }
+import ./leak { Leak }
 import ./machine { Machine }
 import ./shadow { Address, Shadow, Trace }
 import ./suite { TestId }
-import ./variable { variable_at }
 
 pub data Link { writer: TestId, reader: TestId, leak: Leak }
 
@@ -131,17 +130,11 @@ fn Aftermath.link(self, address: Address) -> Link {
 
   position = @readers[address]
   seen = @machine.probe(@machine.after(@order[..position]), @order[position]).trace
-  change = @written.touches[address]
-  leak = Leak {
-    variable: variable_at(seen, address),
-    address,
-    before: change.before,
-    after: change.after,
-    written_at: change.written_at else panic("a word only changes if it's written"),
-    read_at: seen.touches[address].read_at else panic("each suspect was read"),
+  Link {
+    writer: @order[@at],
+    reader: @order[position],
+    leak: Leak.between(@written, seen, address),
   }
-
-  Link { writer: @order[@at], reader: @order[position], leak }
 }
 
 // The kinds of word that a link may name, best first. Putting back one of two words that have to

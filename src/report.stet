@@ -1,7 +1,8 @@
 // The words that the program prints.
-import ./dependency { Dependency, Leak, Trial }
+import ./dependency { Dependency, Trial }
 import ./explainer { Explanation, Pollution }
 import ./group { Group, keeps_own_report, merged_pairs }
+import ./leak { Leak }
 import ./link { Link }
 import ./machine { Machine }
 import ./processor { Fault, Outcome }
