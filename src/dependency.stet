@@ -10,6 +10,8 @@ import ./suite { TestId }
 // An order, and the outcome of its last test.
 pub data Trial { order: List<TestId>, outcome: Outcome }
 
+// A report from `find`. The polluter runs just before the victim, which reads the leak itself, and
+// may be polluted by it or need it. `explain` has a Pollution instead, whose comment says why.
 pub data Dependency {
   polluter: TestId,
   victim: TestId,

@@ -11,6 +11,10 @@ import ./suite { TestId }
 import ./verdict { Verdict, is_true_of }
 
 // The report on one test of a cure. `via` has a link for each of the control's other tests.
+//
+// This isn't a Dependency, as other things are true of it. Its order keeps the user's sequence, so
+// tests may run between the polluter and the victim, and one of those may be the leak's reader. The
+// victim always fails in it, and needn't pass alone. So each shape has claims of its own.
 pub data Pollution {
   polluter: TestId,
   polluted: Trial,
@@ -136,7 +140,7 @@ fn pollutions(
 
   cure = Cure.new(machine, earlier, base, victim)
   parallel.map(cure.tests, polluter => {
-    shrink_and_confirm(machine, cure.evidence_against(polluter), polluter, victim)
+    pollution_by(machine, cure.evidence_against(polluter), polluter, victim)
   })
 }
 
@@ -151,7 +155,8 @@ fn shows_pollution(machine: Machine, earlier: [TestId], polluter: TestId, victim
     and machine.passes(machine.after(earlier.filter(test => test != polluter)), victim)
 }
 
-fn shrink_and_confirm(
+// Shrinks the evidence to a short order, confirms it, and links each of its tests to the failure.
+fn pollution_by(
   machine: Machine,
   take evidence: List<TestId>,
   polluter: TestId,

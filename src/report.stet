@@ -84,17 +84,40 @@ fn add_trial(edit output: Text, machine: Machine, label: Str, victim: TestId, tr
   add_outcome(edit output, machine, victim, trial.outcome)
 }
 
-fn add_dependency(edit output: Text, machine: Machine, dependency: Dependency) {
-  (polluter, victim) = (machine.name(dependency.polluter), machine.name(dependency.victim))
-  if dependency.polluted.outcome is :passed {
-    output.add("confirmed: {victim} needs {polluter}\n")
+fn link_text(machine: Machine, victim: TestId, link: Link) -> Text {
+  text = leak_text(machine, link.leak)
+  if link.reader == victim { text } else { "{text} by {machine.name(link.reader)}" }
+}
+
+// A report on one victim, from either command. The polluter is the writer of `cause`.
+fn add_report(
+  edit output: Text,
+  machine: Machine,
+  victim: TestId,
+  cause: Link,
+  via: [Link],
+  polluted: Trial,
+  control: Trial,
+) {
+  if polluted.outcome is :passed {
+    output.add("confirmed: {machine.name(victim)} needs {machine.name(cause.writer)}\n")
   } else {
-    output.add("confirmed: {polluter} pollutes {victim}\n")
+    output.add("confirmed: {machine.name(cause.writer)} pollutes {machine.name(victim)}\n")
   }
 
-  output.add("  variable: {leak_text(machine, dependency.leak)}\n")
-  add_trial(edit output, machine, "order:", dependency.victim, dependency.polluted)
-  add_trial(edit output, machine, "control:", dependency.victim, dependency.control)
+  output.add("  variable: {link_text(machine, victim, cause)}\n")
+  for link in via {
+    output.add("  via:      {machine.name(link.writer)}: {link_text(machine, victim, link)}\n")
+  }
+
+  add_trial(edit output, machine, "order:", victim, polluted)
+  add_trial(edit output, machine, "control:", victim, control)
+}
+
+fn add_dependency(edit output: Text, machine: Machine, dependency: Dependency) {
+  Dependency { polluter, victim, polluted, control, leak } = dependency
+  cause = Link { writer: polluter, reader: victim, leak }
+  add_report(edit output, machine, victim, cause, [], polluted, control)
 }
 
 fn add_group(edit output: Text, machine: Machine, group: Group) {
@@ -163,30 +186,15 @@ pub fn findings_text(
   output
 }
 
-fn link_text(machine: Machine, victim: TestId, link: Link) -> Text {
-  text = leak_text(machine, link.leak)
-  if link.reader == victim { text } else { "{text} by {machine.name(link.reader)}" }
-}
-
-fn add_pollution(edit output: Text, machine: Machine, victim: TestId, pollution: Pollution) {
-  output.add("confirmed: {machine.name(pollution.polluter)} pollutes {machine.name(victim)}\n")
-  output.add("  variable: {link_text(machine, victim, pollution.cause)}\n")
-  for link in pollution.via {
-    output.add("  via:      {machine.name(link.writer)}: {link_text(machine, victim, link)}\n")
-  }
-
-  add_trial(edit output, machine, "order:", victim, pollution.polluted)
-  add_trial(edit output, machine, "control:", victim, pollution.control)
-}
-
 pub fn explanation_text(machine: Machine, victim: TestId, explanation: Explanation) -> Text {
   var output = "{outcome_text(machine, victim, explanation.outcome)}\n"
   match explanation.diagnosis {
     :healthy => {}
     :cured(pollutions) => {
       for pollution in pollutions {
+        Pollution { cause, via, polluted, control, .. } = pollution
         output.add("\n")
-        add_pollution(edit output, machine, victim, pollution)
+        add_report(edit output, machine, victim, cause, via, polluted, control)
       }
 
       cure = pollutions.map(pollution => machine.name(pollution.polluter))
