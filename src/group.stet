@@ -6,8 +6,8 @@ import parallel
 import ./dependency { Dependency }
 import ./leak { Leak }
 import ./machine { Machine, Run }
+import ./phrases { change_text }
 import ./processor { Outcome }
-import ./report { change_text }
 import ./shadow { Address, Trace, Word }
 import ./suite { TestId }
 import ./verdict { Verdict }

@@ -1,8 +1,9 @@
 import ./finder { find }
 import ./helpers { after_label, boot }
+import ./phrases { outcome_text }
 import ./random_suites { crowded_suite, random_suite, replacing_suite, with_unused_blocks }
 import ./reference { Reference, words_of }
-import ./report { findings_text, outcome_text }
+import ./report { findings_text }
 
 // The polluter takes up lines 4 to 7.
 const start = "global x; global y; global lock; test p; store x, 10; store y, 10; end"

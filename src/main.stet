@@ -8,6 +8,7 @@ import ./explainer
 import ./finder
 import ./group { Group, find_groups }
 import ./machine { Machine, SetupFailed }
+import ./phrases { fault_text, outcome_text }
 import ./report
 import ./suite { TestId }
 import ./tokens { SyntaxError }
@@ -47,8 +48,7 @@ fn load(file: cli.File) -> Machine {
   Machine.boot(assemble(text)) catch e {
     fail Failure.bad_input(match e {
       SyntaxError(error) => "{file.text()}:{error.line}: {error.message}"
-      SetupFailed(setup) =>
-        "{file.text()}:{setup.line}: the setup fails: {report.fault_text(setup.fault)}"
+      SetupFailed(setup) => "{file.text()}:{setup.line}: the setup fails: {fault_text(setup.fault)}"
     })
   }
 }
@@ -87,9 +87,7 @@ fn run(machine: Machine, names: [Text]) -> u8 {
   order = order_named(machine, names)
   outcomes = machine.outcomes(order)
   var output = ""
-  for at, test in order {
-    output.add("{report.outcome_text(machine, test, outcomes[at])}\n")
-  }
+  for at, test in order { output.add("{outcome_text(machine, test, outcomes[at])}\n") }
 
   print(output)
   if outcomes.all(outcome => outcome is :passed) { 0 } else { 1 }
