@@ -3,8 +3,8 @@
 //
 // A crowd's tests make the same common changes. Each may make rare ones too, and has to be taken
 // apart from its crowd if the victim reads one of those words.
-import ./pairs { Solo }
 import ./shadow { Address, Trace, Word }
+import ./solo { Solo }
 import ./suite { TestId }
 
 type Crowd { tests: List<TestId> = [], rare_changers: Map<Address, List<TestId>> = Map() }

@@ -3,22 +3,13 @@
 // Two runs of a test are the same until it reads a word that differs. So only a test that changes
 // a word which the victim reads when it's alone is a suspect. And after one suspect has been tried,
 // so in effect has every other that leaves the same values in the words that the victim just read.
-import parallel
 import ./crowds { Crowds, Suspect }
 import ./dependency { Dependency, confirm }
 import ./machine { Machine, Run }
-import ./processor { Outcome }
 import ./shadow { Address, Shadow, Trace, Word }
+import ./solo { Solo, run_each_alone }
 import ./suite { TestId }
 import ./verdict { Verdict, is_true_of }
-
-// Scratch blocks move the blocks after them, and each address then costs every victim an order. So
-// past this many for one word, the solos are compacted. The reports are the same either way. It
-// isn't always done, as it can also part blocks that lined up by chance, and so take more orders.
-const max_addresses = 8
-
-// The shadow gives a later test its true result, but may not have the true addresses.
-pub data Solo { outcome: Outcome, shadow: Shadow }
 
 // What each test does alone.
 pub type Survey { pub readonly solos: List<Solo>, crowds: Crowds }
@@ -31,33 +22,9 @@ pub spec fn Survey.has_outcomes_of(self, machine: Machine) -> Bool {
 pub fn Survey.new(machine: Machine) -> Survey {
   claim result.has_outcomes_of(machine)
 
-  var solos = parallel.map(machine.all_tests(), test => {
-    var shadow = machine.fresh()
-    outcome = machine.run(edit shadow, test).outcome
-    Solo { outcome, shadow }
-  })
-
-  image_end = machine.image.size
-  if are_scattered(solos, image_end) {
-    solos = parallel.map(solos, solo => Solo { ..solo, shadow: solo.shadow.compacted(image_end) })
-  }
-
-  crowds = Crowds.new(solos, image_end)
+  solos = run_each_alone(machine)
+  crowds = Crowds.new(solos, machine.image.size)
   Survey { solos, crowds }
-}
-
-// Whether the tests leave some word pointing to new blocks at many addresses.
-fn are_scattered(solos: [Solo], image_end: Address) -> Bool {
-  var pointers = Set<(Address, Address)>(), counts = Map<Address, Int>()
-  for solo in solos {
-    for address, leftover in solo.shadow.leftovers {
-      if leftover.value is :pointer(block) and block >= image_end {
-        if pointers.add((address, block)) { counts.increment(address) }
-      }
-    }
-  }
-
-  counts.any((_, count) => count > max_addresses)
 }
 
 pub fn Survey.passes_alone(self, test: TestId) -> Bool { @solos[test].outcome is :passed }

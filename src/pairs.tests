@@ -1,5 +1,6 @@
 import ./helpers { boot }
 import ./random_suites { random_suite, with_unused_blocks }
+import ./solo { scatterers }
 
 // Returns the polluters of the suite's first test, and how many orders it took to find them.
 fn search(text: Str) -> (List<TestId>, Int) {
@@ -87,16 +88,6 @@ test "a test is told from its crowd by a rare change that's only read once the v
   }
 
   expect search(text) == ([odd_one], 2)
-}
-
-// These tests make any suite's solos be compacted.
-fn scatterers() -> Text {
-  var text = "global spare"
-  for n in 0..=max_addresses {
-    text.add("; test scatters{n}; alloc r0, {1 + n}; alloc r0, 1; store spare, r0; end")
-  }
-
-  text
 }
 
 test "suites that are large enough for crowds give the same polluters as trying every pair" {

@@ -50,6 +50,10 @@ pub data Leftover { value: Word, changed_by: TestId }
 
 pub type Shadow { pub readonly leftovers: Map<Address, Leftover>, pub readonly heap_end: Address }
 
+pub fn Shadow.new(take leftovers: Map<Address, Leftover>, heap_end: Address) -> Shadow {
+  Shadow { leftovers, heap_end }
+}
+
 pub fn Shadow.fresh(image: [Word]) -> Shadow { Shadow { leftovers: Map(), heap_end: image.size } }
 
 pub fn fresh_value(image: [Word], address: Address) -> Word {
@@ -119,39 +123,4 @@ pub fn Shadow.recorded(self, image: [Word], test: TestId, trace: Trace) -> Shado
   var shadow = copy self
   shadow.record(image, test, trace)
   shadow
-}
-
-// A compacted block takes whole pages, so that its size seldom moves the next one. One test has too
-// few steps to run out of addresses that way.
-const page_size = 1 << 24
-
-// Returns what one test left on a fresh machine, with its new blocks moved to consecutive pages.
-pub fn Shadow.compacted(self, image_end: Address) -> Shadow {
-  var blocks = @leftovers.filter_map((_, leftover) => {
-    if leftover.value is :pointer(block) and block >= image_end { block } else { none }
-  })
-
-  blocks.sort()
-  blocks.dedup()
-  var places = List<Address>(), heap_end = image_end
-  for block in blocks {
-    places.push(heap_end)
-    header = @leftovers.get(block)?.value else zero  // A freed block leaves no words.
-    heap_end += (1 + size_in(header)).round_up(page_size)
-  }
-
-  var leftovers = Map<Address, Leftover>()
-  for address, leftover in @leftovers {
-    var value = leftover.value
-    if value is :pointer(block) { value = :pointer(moved(block, blocks, places)) }
-    leftovers[moved(address, blocks, places)] = Leftover { ..leftover, value }
-  }
-
-  Shadow { leftovers, heap_end }
-}
-
-// Returns a word's address once each of the sorted blocks has moved to its place.
-fn moved(address: Address, blocks: [Address], places: [Address]) -> Address {
-  at = Size.of(blocks.partition_point(block => block <= address) - 1) else return address
-  places[at] + (address - blocks[at])
 }
