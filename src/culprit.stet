@@ -35,7 +35,7 @@ pub fn Experiment.word_for_find(self, suspects: [Address]) -> Address {
   failing = @run_spoiling(_ => true)
   suspected = Set.of(suspects)
   candidates = failing.trace.touches.filter_map((address, touch) => {
-    if touch.read_at is not none and suspected.has(address) { address } else { none }
+    if touch.was_read() and suspected.has(address) { address } else { none }
   })
 
   @word_behind(failing.outcome, suspected, candidates)

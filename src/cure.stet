@@ -27,7 +27,7 @@ pub fn passing_start(machine: Machine, earlier: [TestId], victim: TestId) -> [Te
 
 fn changes_a_read(written: Trace, seen: Trace) -> Bool {
   written.touches.any((address, touch) => {
-    touch.after != touch.before and seen.touches.get(address)?.read_at is not none
+    touch.after != touch.before and seen.has_read(address)
   })
 }
 

@@ -22,8 +22,7 @@ pub data Dependency {
 
 // Whether a run of the victim, from this memory, read the variable as the polluter left it.
 pub fn Dependency.is_met_in(self, shadow: Shadow, trace: Trace) -> Bool {
-  trace.touches.get(@leak.address)?.read_at is not none
-    and shadow.last_changer(@leak.address) == @polluter
+  trace.has_read(@leak.address) and shadow.last_changer(@leak.address) == @polluter
 }
 
 // Whether the run command would print this outcome last, if it were given this order.
@@ -121,7 +120,7 @@ fn find_leak(machine: Machine, start: Shadow, polluter: TestId, victim: TestId) 
   suspects = victim_run.trace.touches.filter_map((address, touch) => {
     is_changed =
       address < written.heap_start and touch.before != start.value(machine.image, address)
-    if is_changed and touch.read_at is not none { address } else { none }
+    if is_changed and touch.was_read() { address } else { none }
   })
 
   experiment = Experiment {

@@ -99,7 +99,7 @@ fn Aftermath.new(machine: Machine, order: [TestId], writer: TestId) -> Aftermath
     for address, touch in run.trace.touches {
       invariant every word, reader in readers { reads_change(machine, order, at, reader, word) }
 
-      if touch.read_at is none or not changes.has(address) { continue }
+      if not touch.was_read() or not changes.has(address) { continue }
       if shadow.last_changer(address) != writer { continue }
       reads.push(address)
       if position == order.size - 1 or not readers.has(address) { readers[address] = position }

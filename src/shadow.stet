@@ -28,20 +28,27 @@ pub data Touch {
   written_at: Size? = none,  // The line that last wrote it, unless the block is new.
 }
 
+// Whether the test read the value that it found in the word.
+pub fn Touch.was_read(self) -> Bool { @read_at is not none }
+
 // What one test did to memory, in the order in which it first touched each word. The blocks that it
 // allocated lie between `heap_start` and `heap_end`, and only the reachable ones have touches.
 pub data Trace { touches: Map<Address, Touch>, heap_start: Address, heap_end: Address }
+
+pub fn Trace.has_read(self, address: Address) -> Bool {
+  @touches.get(address) is some(touch) and touch.was_read()
+}
 
 // Visits the table's entry for each word that the trace read, in any order. It goes through the
 // smaller of the two, so that one large test doesn't slow the search for every other.
 pub fn Trace.each_read_in<V>(self, entries: Map<Address, V>, visit: fn(Address, V)) {
   if entries.size <= @touches.size {
     for address, entry in entries {
-      if @touches.get(address)?.read_at is not none { visit(address, entry) }
+      if @has_read(address) { visit(address, entry) }
     }
   } else {
     for address, touch in @touches {
-      if touch.read_at is not none and entries.get(address) is some(entry) { visit(address, entry) }
+      if touch.was_read() and entries.get(address) is some(entry) { visit(address, entry) }
     }
   }
 }

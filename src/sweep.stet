@@ -42,9 +42,7 @@ pub fn Sweep.new(
     run = machine.probe(shadow, test)
     var sources = Set<TestId>()
     for address, touch in run.trace.touches {
-      if touch.read_at is not none and shadow.last_changer(address) is some(source) {
-        sources.add(source)
-      }
+      if touch.was_read() and shadow.last_changer(address) is some(source) { sources.add(source) }
     }
 
     steps[test] = Step {

@@ -15,7 +15,7 @@ type Position = Size
 type Ledger = SortedMap<(Address, Position), Word>
 
 // What a test did to one word.
-data Access { address: Address, before: Word, after: Word, is_read: Bool }
+data Access { address: Address, before: Word, after: Word, was_read: Bool }
 
 pub type Timeline {
   machine: read Machine,
@@ -89,7 +89,7 @@ fn Timeline.accesses_at(self, position: Position) -> List<Access> {
 
 fn accesses_in(trace: Trace) -> List<Access> {
   trace.touches.map((address, touch) => {
-    Access { address, before: touch.before, after: touch.after, is_read: touch.read_at is not none }
+    Access { address, before: touch.before, after: touch.after, was_read: touch.was_read() }
   })
 }
 
@@ -128,6 +128,6 @@ pub fn Timeline.history_if_changed(self, passes_alone: Bool) -> List<TestId>? {
 
 fn Timeline.sources(self, position: Position, accesses: [Access]) -> List<Position> {
   accesses.filter_map(access => {
-    if access.is_read { @snapshot(position).last_change(access.address)?.0 } else { none }
+    if access.was_read { @snapshot(position).last_change(access.address)?.0 } else { none }
   })
 }

@@ -37,7 +37,7 @@ pub fn variable_at(trace: Trace, address: Address) -> Variable {
     invariant every block, holder in found_at { pointer_read_at(trace, holder) == block }
 
     if source == address { break }
-    if touch.read_at is not none and touch.before is :pointer(block) and not found_at.has(block) {
+    if touch.was_read() and touch.before is :pointer(block) and not found_at.has(block) {
       found_at[block] = source
     }
   }
