@@ -1,5 +1,4 @@
 import random
-import ./assembler { assemble }
 import ./helpers { boot }
 import ./random_suites { random_suite, relay_suite }
 import ./reference { Reference }
@@ -17,7 +16,7 @@ test "a test that a later one cleans up after isn't part of the cure" {
 
 // Cures a random order from a random base, and returns the size of the cure.
 fn check_cure(text: Str, seed: u64) -> Int {
-  (machine, reference) = (Machine.boot(assemble(text)), Reference.new(text))
+  (machine, reference) = (boot(text), Reference.new(text))
   var rng = random.new(~seed), earlier = machine.all_tests()
   rng.shuffle(edit earlier)
   victim = earlier.pop() else panic("a random suite has tests")

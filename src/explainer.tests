@@ -1,9 +1,8 @@
 // These tests check what explain prints for random orders against the reference machine.
 import random
 import ./report
-import ./assembler { assemble }
 import ./finder { find }
-import ./helpers { after_label }
+import ./helpers { after_label, boot }
 import ./random_suites { ledger_suite, random_suite, relay_suite, session_suite, wrapping_suite }
 import ./reference { Reference, words_of }
 
@@ -122,7 +121,7 @@ fn Case.check(self, output: Str, edit tally: Tally) {
 
 // Explains each test of a shuffled suite.
 fn check_explanations(text: Str, seed: u64, edit tally: Tally) {
-  (machine, reference) = (Machine.boot(assemble(text)), Reference.new(text))
+  (machine, reference) = (boot(text), Reference.new(text))
   findings = report.findings_text(machine, find(machine), [], false)
   var rng = random.new(~seed), order = machine.all_tests()
   rng.shuffle(edit order)

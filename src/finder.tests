@@ -1,8 +1,7 @@
 import random
 import ./report
-import ./assembler { assemble }
 import ./dependency { Dependency }
-import ./helpers { boot }
+import ./helpers { boot, boot_verbatim }
 import ./model { Plan }
 import ./random_suites { random_suite, relay_suite }
 
@@ -139,7 +138,7 @@ fn check_dependency(plan: Plan, dependency: Dependency) {
 
 // Returns the dependencies that were found, once the model has agreed with them.
 fn check_against_model(plan: Plan) -> List<Dependency> {
-  verdicts = find(Machine.boot(assemble(plan.text())))
+  verdicts = find(boot(plan.text()))
   tests: List<TestId> = List.filled_by(verdicts.size, test => test)
   for victim, verdict in verdicts {
     alone = plan.passes([victim])
@@ -177,7 +176,7 @@ test "it agrees on enough suites to meet every kind of dependency many times" {
 
 // Any text is either refused or searched to the end, and nothing on the way may panic.
 fn search_and_report(text: Str) -> Bool {
-  machine = Machine.boot(assemble(text)) catch _ { return false }
+  machine = boot_verbatim(text) catch _ { return false }
   report.findings_text(machine, find(machine), [], true).ends_with("confirmed\n")
 }
 

@@ -1,15 +1,14 @@
 // These tests compare what's printed for random suites with what the reference machine does.
 import random
-import ./assembler { assemble }
 import ./finder { find }
-import ./helpers { after_label }
+import ./helpers { after_label, boot }
 import ./random_suites { random_suite, relay_suite, wrapping_suite }
 import ./reference { Change, Reference, Role, words_of }
 
 // Runs a random order, in which tests may repeat, and returns its lines once they've been checked.
 fn check_run(seed: u64) -> List<Text> {
   text = random_suite(seed)
-  (machine, reference) = (Machine.boot(assemble(text)), Reference.new(text))
+  (machine, reference) = (boot(text), Reference.new(text))
   var rng = random.new(~seed)
   order: List<TestId> = List.filled_by(8, _ => rng.below(reference.tests.size))
   outcomes = machine.outcomes(order)
@@ -131,7 +130,7 @@ data Findings { reports: List<Report>, remarks: List<Text>, found_last: Int }
 
 // Searches a suite, and returns what's printed once it has been checked.
 fn check_find(text: Str) -> Findings {
-  (machine, reference) = (Machine.boot(assemble(text)), Reference.new(text))
+  (machine, reference) = (boot(text), Reference.new(text))
   verdicts = find(machine)
   output = findings_text(machine, verdicts, [], true)
   var paragraphs = output.split_text("\n\n").list()

@@ -1,12 +1,11 @@
 import random
-import ./assembler { assemble }
 import ./helpers { boot }
 import ./random_suites { random_suite, relay_suite }
 import ./sweep { Sweep }
 
 // Moves the gap about at random, and compares each stop with a whole run on a fresh machine.
 fn check_against_sweeps(text: Str, seed: u64) {
-  machine = Machine.boot(assemble(text))
+  machine = boot(text)
   var rng = random.new(~seed), order = machine.all_tests()
   rng.shuffle(edit order)
   var timeline = Timeline.new(machine, order)
