@@ -1,13 +1,20 @@
 // These tests check what explain prints for random orders against the reference machine.
 import random
-import ./report
 import ./finder { find }
 import ./helpers { after_label, boot }
+import ./printed { PrintedFindings, PrintedReport, names_after, paragraphs_of }
 import ./random_suites { ledger_suite, random_suite, relay_suite, session_suite, wrapping_suite }
 import ./reference { Reference, words_of }
+import ./report { explanation_text, findings_text }
 
-// A suite, the tests that ran before the victim, and the parts that find prints about the victim.
-type Case { reference: Reference, earlier: List<Text>, victim: Text, found: List<Text> }
+// A suite, the tests that ran before the victim, and what find prints about the victim.
+type Case {
+  reference: Reference,
+  earlier: List<Text>,
+  victim: Text,
+  needs: List<PrintedReport>,
+  alone_lines: List<Text>,
+}
 
 // Counts the kinds of answer that have been checked.
 type Tally = Map<Text, Int>
@@ -27,24 +34,18 @@ fn Case.has_cure(self) -> Bool {
     if @passes_after(@earlier[..size]) { return true }
   }
 
-  @found.any(part => {
-    part.starts_with("confirmed: {@victim} needs ")
-      and @is_in_sequence(omit(words_of(after_label(part.lines()[2], "  order:")), [@victim]))
-  })
+  @needs.any(report => @is_in_sequence(omit(report.order, [@victim])))
 }
 
-fn Case.check_report(self, polluter: Text, text: Str, edit tally: Tally) {
-  lines = text.lines()
-  [heading, variable, .., order_line, outcome, control_line, control_outcome] =
-    lines else panic("a report has at least six lines")
-  order = words_of(after_label(order_line, "  order:    "))
+fn Case.check_report(self, polluter: Text, report: PrintedReport, edit tally: Tally) {
+  order = report.order
   (tests, control) = (order[..order.size - 1], omit(order, [polluter]))
   others = omit(tests, [polluter])
-  expect heading == "confirmed: {polluter} pollutes {@victim}"
+  expect report.heading == "{polluter} pollutes {@victim}"
   expect order.last() == @victim and @is_in_sequence(tests)
-  expect outcome == "            -> {@reference.outcome(order)}"
-  expect control_line == "  control:  {control.join(" ")}"
-  expect control_outcome == "            -> {@victim} passes"
+  expect report.outcome == @reference.outcome(order)
+  expect report.control == control
+  expect report.control_outcome == "{@victim} passes"
   expect not @passes_after(tests) and @passes_after(others)
   for test in others {
     expect @passes_after(omit(tests, [test])) or not @passes_after(omit(others, [test]))
@@ -61,16 +62,10 @@ fn Case.check_report(self, polluter: Text, text: Str, edit tally: Tally) {
     tally.increment("early polluter")
   }
 
-  expect lines.size == 6 + others.size
-  @check_line(order, control, polluter, after_label(variable, "  variable: "), edit tally)
+  expect report.via.size == others.size
+  @check_line(order, control, polluter, report.variable, edit tally)
   for at, test in others {
-    @check_line(
-      order,
-      control,
-      test,
-      after_label(lines[2 + at], "  via:      {test}: "),
-      edit tally,
-    )
+    @check_line(order, control, test, after_label(report.via[at], "{test}: "), edit tally)
   }
 }
 
@@ -98,21 +93,20 @@ fn Case.check_line(self, order: [Text], control: [Text], test: Str, line: Str, e
 }
 
 fn Case.check(self, output: Str, edit tally: Tally) {
-  expect output.ends_with("\n")
-  parts: List<Text> = output[..output.size - 1].split_text("\n\n").map(part => copy part)
+  parts = paragraphs_of(output)
   expect parts[0] == @reference.outcome(@earlier + [@victim])
   if @passes_after(@earlier) {
     expect parts.size == 1
   } else if not @has_cure() {
-    expect parts[1..] == @found
+    expect parts[1..] == @needs.map(report => report.text) + @alone_lines
     tally.increment(if parts[1].starts_with("alone: ") { "alone" } else { "needs" })
   } else {
-    cure = words_of(after_label(parts[parts.size - 1], "cure: leave out "))
+    cure = names_after(parts[parts.size - 1], "cure: leave out ")
     expect @is_in_sequence(cure) and parts.size == cure.size + 2
     expect @passes_after(omit(@earlier, cure))
     for at, polluter in cure {
       expect not @passes_after(omit(@earlier, omit(cure, [polluter])))
-      @check_report(polluter, parts[at + 1], edit tally)
+      @check_report(polluter, PrintedReport.parse(parts[at + 1]), edit tally)
     }
 
     if cure.size > 1 { tally.increment("several polluters") }
@@ -122,17 +116,24 @@ fn Case.check(self, output: Str, edit tally: Tally) {
 // Explains each test of a shuffled suite.
 fn check_explanations(text: Str, seed: u64, edit tally: Tally) {
   (machine, reference) = (boot(text), Reference.new(text))
-  findings = report.findings_text(machine, find(machine), [], false)
+  findings = PrintedFindings.parse(findings_text(machine, find(machine), [], false))
   var rng = random.new(~seed), order = machine.all_tests()
   rng.shuffle(edit order)
   for at, victim in order {
     name = reference.tests[victim]
-    needs = findings.split_text("\n\n").filter(part => part.starts_with("confirmed: {name} needs "))
-    alone = findings.lines().filter(line => line.starts_with("alone: {name} "))
+    needs = findings.reports.filter(report => report.heading.starts_with("{name} needs "))
+    alone = findings.ending.lines().filter(line => line.starts_with("alone: {name} "))
     earlier = order[..at].map(test => reference.tests[test])
-    case = Case { reference, earlier, victim: name, found: (needs + alone).map(part => copy part) }
+    case = Case {
+      reference,
+      earlier,
+      victim: name,
+      needs,
+      alone_lines: alone.map(line => copy line),
+    }
+
     explanation = explain(machine, order[..at], victim)
-    case.check(report.explanation_text(machine, victim, explanation), edit tally)
+    case.check(explanation_text(machine, victim, explanation), edit tally)
   }
 }
 

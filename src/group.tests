@@ -1,6 +1,7 @@
 import ./finder { find }
 import ./helpers { after_label, boot }
 import ./phrases { outcome_text }
+import ./printed { PrintedFindings, PrintedReport }
 import ./random_suites { crowded_suite, random_suite, replacing_suite, with_unused_blocks }
 import ./reference { Reference, words_of }
 import ./report { findings_text }
@@ -127,16 +128,15 @@ test "a victim that would keep several later ones out is left out itself, unless
 // A "pollutes" report with an order of two tests. `change` is its variable, less the read's line.
 data Pair { text: Text, polluter: Text, victim: Text, change: Text }
 
-fn Pair.parse(text: Str) -> Pair? {
-  lines = text.lines()
-  if not lines[0].contains(" pollutes ") { return none }
-  [polluter, victim] = words_of(after_label(lines[2], "  order:")) else return none
-  Pair { text, polluter, victim, change: after_label(lines[1], "  variable: ").cut_last(' ').0 }
+fn Pair.from_report(report: PrintedReport) -> Pair? {
+  if not report.heading.contains(" pollutes ") { return none }
+  [polluter, victim] = report.order else return none
+  Pair { text: report.text, polluter, victim, change: report.variable.cut_last(' ').0 }
 }
 
 fn Pair.name(self) -> Str { @change.cut(',').0 }
 
-// Returns the merged report as the ticket describes it, or none if it wouldn't be true.
+// Returns the merged report as README.md and NOTES.md describe it, or none if it wouldn't be true.
 fn merged_text(reference: Reference, pairs: [Pair]) -> Text? {
   control: List<Text> = pairs.map(pair => pair.victim)
   order = [pairs[0].polluter] + control
@@ -184,9 +184,9 @@ fn check_grouped(text: Str) -> List<Merged> {
   (machine, reference) = (boot(text), Reference.new(text))
   verdicts = find(machine)
   groups = find_groups(machine, verdicts)
-  plain = findings_text(machine, verdicts, [], true)
-  var rest: List<Text> = plain.split_text("\n\n").map(paragraph => copy paragraph)
-  all_pairs = rest.filter_map(paragraph => Pair.parse(paragraph))
+  plain = PrintedFindings.parse(findings_text(machine, verdicts, [], true))
+  var rest: List<Text> = plain.reports.map(report => report.text) + [plain.ending]
+  all_pairs = plain.reports.filter_map(report => Pair.from_report(report))
   var reports = List<Text>(), kinds = List<Merged>()
   for polluter in reference.tests {
     pairs = all_pairs.filter(pair => pair.polluter == polluter)

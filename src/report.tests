@@ -2,6 +2,7 @@
 import random
 import ./finder { find }
 import ./helpers { after_label, boot }
+import ./printed { PrintedFindings, PrintedReport }
 import ./random_suites { random_suite, relay_suite, wrapping_suite }
 import ./reference { Change, Reference, Role, words_of }
 
@@ -38,19 +39,18 @@ test "outcomes agree on enough orders to meet every fault many times" {
 // A report as it was read back from the output, with all the changes that it might have named.
 data Report { victim: Text, order: List<Text>, variable: Text, role: Role, changes: List<Change> }
 
-fn check_report(reference: Reference, text: Str) -> Report {
-  lines = text.lines()
-  expect lines.size == 6
-  order = words_of(after_label(lines[2], "  order:    "))
+fn check_report(reference: Reference, report: PrintedReport) -> Report {
+  PrintedReport { order, variable, .. } = report
+  expect report.via.is_empty()
   (polluter, victim) = (order[order.size - 2], order[order.size - 1])
   control = order.filter(test => test != polluter)
   expect Set.of(order).size == order.size
-  expect lines[3] == "            -> {reference.outcome(order)}"
-  expect lines[4] == "  control:  {control.join(" ")}"
-  expect lines[5] == "            -> {reference.outcome(control)}"
+  expect report.outcome == reference.outcome(order)
+  expect report.control == control
+  expect report.control_outcome == reference.outcome(control)
 
   passes = reference.passes(order)
-  expect after_label(lines[0], "confirmed: ")
+  expect report.heading
     == if passes { "{victim} needs {polluter}" } else { "{polluter} pollutes {victim}" }
   expect reference.passes([victim]) != passes
   for dropped in order[..order.size - 1] {
@@ -61,7 +61,6 @@ fn check_report(reference: Reference, text: Str) -> Report {
     expect reference.passes(order[..kept] + [polluter, victim]) != passes
   }
 
-  variable = after_label(lines[1], "  variable: ")
   changes = reference.changes(order)
   role = changes.first_where(change => change.description == variable)?.role else :bystander
   expect role != :bystander and changes.all(change => Int(change.role) <= Int(role))
@@ -133,13 +132,12 @@ fn check_find(text: Str) -> Findings {
   (machine, reference) = (boot(text), Reference.new(text))
   verdicts = find(machine)
   output = findings_text(machine, verdicts, [], true)
-  var paragraphs = output.split_text("\n\n").list()
-  ending = paragraphs.pop() else panic("a split has at least one part")
-  reports = paragraphs.map(paragraph => check_report(reference, paragraph))
+  printed = PrintedFindings.parse(output)
+  reports = printed.reports.map(report => check_report(reference, report))
   found_last = check_none_is_missed(reference, reports)
 
   remarks = expected_remarks(reference, reports)
-  summary = after_label(ending, remarks.map(remark => "{remark}\n").join(""))
+  summary = after_label(printed.ending, remarks.map(remark => "{remark}\n").join(""))
   expect summary.lines().size == 1 and summary.starts_with("{reference.tests.size} tests, ")
   expect summary.ends_with(" {reports.size.with_noun("dependency", "dependencies")} confirmed\n")
   expect findings_text(machine, verdicts, [], false).lines()
