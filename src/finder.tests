@@ -164,7 +164,7 @@ test "the finder agrees with trying every pair on a plain model" (seed: u64) {
   _ = check_against_model(Plan.random(seed))
 }
 
-test "it agrees on enough suites to meet every kind of dependency many times" {
+test "the finder agrees with the plain model on many dependencies of every kind" {
   set_time_limit(120s)
   var found = List<Dependency>()
   for seed in 0..3000 { found.append(check_against_model(Plan.random(u64(seed)))) }

@@ -1,5 +1,11 @@
 // Random suites, and a slow and obvious model of them. The model copies all of memory, and uses
 // nothing of the real machine's.
+//
+// reference.tests is a second slow model, and each covers a gap of the other's. That one checks
+// every printed line, but it reads a suite's text and runs its instructions, so it could misread
+// them just as the real machine does. This one only tells passing from failing, but it has no
+// parser, registers or steps. It writes a suite from a plan of what each test means to do, and
+// performs the plan itself. finder.tests compares it with the verdicts.
 import random
 
 const global_count = 4

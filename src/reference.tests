@@ -1,6 +1,7 @@
 // A second machine, slow and obvious, that follows README.md and uses nothing of the real one's. It
 // runs a suite straight from its text, keeps every word of every block in one table, and words its
 // own outcomes. The text has to be valid, with no comments and with spaces around each relation.
+// model.tests has a simpler model, and says why there are two.
 
 type Value = number(Int) | block(Size)
 
