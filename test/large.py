@@ -4,6 +4,15 @@ import os
 import random
 import re
 import subprocess
+from collections import namedtuple
+
+Result = namedtuple("Result", "command returncode stdout cpu_seconds")
+
+# A budget is some seconds of CPU time, plus the time of so many runs of the whole suite. A search
+# that's linear costs under ten runs, and a quadratic one hundreds. Shrinking long orders takes more.
+Budget = namedtuple("Budget", "seconds runs")
+SEARCH_BUDGET = Budget(seconds=2, runs=30)
+SHRINKING_BUDGET = Budget(seconds=5, runs=100)
 
 TRIAL = re.compile(r"^  (?:order|control): +(.*)\n +-> (.*)$", re.MULTILINE)
 COUNTER = "global count;func bump;load r0, count;add r0, r0, 1;store count, r0;end;"
@@ -11,69 +20,81 @@ HABIT_WORDS = COUNTER + "global cache;global mode;global saved;global scratch;gl
 ONE_PAIR = "global g;test a;store g, 1;end;test b;load r0, g;expect r0 == 0;end;"
 
 
-def pollution(*arguments):
-    done = subprocess.run([os.environ["PROGRAM"], *arguments], capture_output=True, text=True)
-    assert done.stderr == "", done.stderr
-    return done
-
-
-def search(suite, confirmed):
-    """Returns the report for a suite in which ; stands for a line break."""
+def write_suite(suite):
+    """Writes large.suite. In the text that's given, ; stands for a line break."""
     with open("large.suite", "w") as file:
         file.write(suite.replace(";", "\n"))
 
-    found = pollution("find", "large.suite")
+
+def write_order(names):
+    with open("large.order", "w") as file:
+        file.write("\n".join(names))
+
+
+def pollution(command, *arguments):
+    """Runs a command on large.suite, and times it."""
+    start = os.times().children_user
+    done = subprocess.run(
+        [os.environ["PROGRAM"], command, "large.suite", *arguments], capture_output=True, text=True)
+    assert done.stderr == "", done.stderr
+    return Result(command, done.returncode, done.stdout, os.times().children_user - start)
+
+
+def expect_quick(budget, results, whole_run):
+    """Expects the results together to be within a budget, given a run of the whole suite."""
+    seconds = sum(result.cpu_seconds for result in results)
+    commands = " and ".join(result.command for result in results)
+    assert seconds < budget.seconds + budget.runs * whole_run.cpu_seconds, (
+        f"{commands} took {seconds:.1f} s, and run {whole_run.cpu_seconds:.1f} s")
+
+
+def search(suite, confirmed):
+    """Writes the suite, and returns find's result once it has been checked."""
+    write_suite(suite)
+    found = pollution("find")
     assert found.returncode == (1 if confirmed else 0), found.returncode
     trials = TRIAL.findall(found.stdout)
     assert len(trials) == 2 * confirmed, found.stdout[-200:]
     for order, outcome in trials[:4] + trials[-4:]:
-        replayed = pollution("run", "large.suite", *order.split()).stdout.splitlines()[-1]
+        replayed = pollution("run", *order.split()).stdout.splitlines()[-1]
         assert replayed == outcome, (order, outcome, replayed)
 
-    return found.stdout
-
-
-def cpu_seconds(command, *arguments):
-    start = os.times()
-    pollution(command, "large.suite", *arguments)
-    return os.times().children_user - start.children_user
+    return found
 
 
 def search_quickly(suite, confirmed):
-    """A search that's linear costs under ten runs of the suite, and a quadratic one hundreds."""
-    search(suite, confirmed)
-    finding, running = cpu_seconds("find"), cpu_seconds("run")
-    assert finding < 2 + 30 * running, f"find took {finding:.1f} s, and run {running:.1f} s"
+    found = search(suite, confirmed)
+    expect_quick(SEARCH_BUDGET, [found], pollution("run"))
 
 
 def many_tests_need_few_orders():
     """Each test has a global of its own, but one in a hundred writes to its neighbor's."""
-    report = search("".join(
+    found = search("".join(
         f"global g{n};test t{n};load r0, g{n};expect r0 == 0;store g{n + (n % 100 == 0)}, 1;end;"
         for n in range(100_000)), confirmed=1000)
-    assert "100,000 tests, 1,000 suggested orders tried" in report
+    assert "100,000 tests, 1,000 suggested orders tried" in found.stdout
 
 
 def a_shared_counter_does_not_hide_a_chain():
     bodies = {100: "store a, 1", 2000: "load r1, a;store b, r1", 4000: "load r1, b;expect r1 == 0"}
-    report = search(COUNTER + "global a;global b;" + "".join(
+    found = search(COUNTER + "global a;global b;" + "".join(
         f"test t{n};call bump;{bodies.get(n, '')};end;" for n in range(5000)), confirmed=1)
-    assert "order:    t100 t2000 t4000\n" in report
+    assert "order:    t100 t2000 t4000\n" in found.stdout
 
 
 def a_pool_runs_out():
     """Of 300 tests, the last 236 fail going forward, and the first 236 going backward."""
-    report = search(COUNTER + "".join(
+    found = search(COUNTER + "".join(
         f"test t{n};call bump;expect r0 <= 64;end;" for n in range(300)), confirmed=472)
-    assert {len(order.split()) for order, _ in TRIAL.findall(report)} == {64, 65}
+    assert {len(order.split()) for order, _ in TRIAL.findall(found.stdout)} == {64, 65}
 
 
 def one_word_of_many_is_named():
-    report = search("""global table;setup;alloc r0, 150000;store table, r0;end
+    found = search("""global table;setup;alloc r0, 150000;store table, r0;end
         test fill;load r0, table;next:;store r0[r1], 1;add r1, r1, 1;if r1 < 150000 goto next;end
         test sum;load r0, table;next:;load r2, r0[r1];add r3, r3, r2;add r1, r1, 1
         if r1 < 150000 goto next;expect r3 <= 77777;end""", confirmed=1)
-    assert "variable: table[77777], changed from 0 to 1" in report
+    assert "variable: table[77777], changed from 0 to 1" in found.stdout
 
 
 def a_shared_counter_is_cheap():
@@ -140,11 +161,6 @@ def scratch_blocks_of_many_sizes_are_cheap():
             confirmed=0)
 
 
-def write_order(names):
-    with open("large.order", "w") as file:
-        file.write("\n".join(names))
-
-
 def explain_quickly(words, bodies, victim):
     """Explains a shuffled order of 100,000 tests and a victim, which all share a counter.
 
@@ -153,21 +169,15 @@ def explain_quickly(words, bodies, victim):
     order = [f"t{n}" for n in range(100_000)]
     tests = [f"test t{n};call bump;{bodies.get(n, '')};end;" for n in range(100_000)]
     random.Random(1).shuffle(tests)
-    with open("large.suite", "w") as file:
-        suite = f"{COUNTER}{words}test victim;call bump;{victim};end;{''.join(tests)}"
-        file.write(suite.replace(";", "\n"))
-
+    write_suite(f"{COUNTER}{words}test victim;call bump;{victim};end;{''.join(tests)}")
     write_order(order + ["victim"])
-    running = cpu_seconds("run", "--order", "large.order")
-    start = os.times().children_user
-    explained = pollution("explain", "large.suite", "victim", "--order", "large.order")
-    seconds = os.times().children_user - start
-    assert seconds < 5 + 100 * running, f"explain took {seconds:.1f} s, and run {running:.1f} s"
+    explained = pollution("explain", "victim", "--order", "large.order")
+    expect_quick(SHRINKING_BUDGET, [explained], pollution("run", "--order", "large.order"))
     assert explained.returncode == 1 and " count, " not in explained.stdout
 
     cure = set(explained.stdout.split("cure: leave out ")[1].split())
     write_order([test for test in order if test not in cure] + ["victim"])
-    cured = pollution("run", "large.suite", "--order", "large.order")
+    cured = pollution("run", "--order", "large.order")
     assert cured.stdout.endswith("\nvictim passes\n")
     return sorted(int(test[1:]) for test in cure)
 
@@ -193,14 +203,14 @@ def thirty_polluters_are_explained_quickly():
 def a_counter_that_wraps_gives_short_orders_quickly():
     log = "global slot;func log;load r0, slot;add r0, r0, 1;rem r0, r0, 10;store slot, r0;end;"
     for size, habit in [(19_999, ""), (39_999, "call bump"), (99_989, ""), (99_989, "call bump")]:
-        report = search(COUNTER + log + "".join(
+        found = search(COUNTER + log + "".join(
             f"test t{n};call log;{habit};end;" for n in range(size))
             + f"test v;{habit};load r0, slot;expect r0 < 9;end", confirmed=1)
-        for output in [report, pollution("explain", "large.suite", "v").stdout]:
-            assert {len(order.split()) for order, _ in TRIAL.findall(output)} == {9, 10}
+        results = [found, pollution("explain", "v")]
+        for result in results:
+            assert {len(order.split()) for order, _ in TRIAL.findall(result.stdout)} == {9, 10}
 
-        seconds, running = cpu_seconds("find") + cpu_seconds("explain", "v"), cpu_seconds("run")
-        assert seconds < 5 + 100 * running, f"they took {seconds:.1f} s, and run {running:.1f} s"
+        expect_quick(SHRINKING_BUDGET, results, pollution("run"))
 
 
 def group_quickly(polluters, victims):
@@ -209,18 +219,15 @@ def group_quickly(polluters, victims):
     The arguments are what else the first tests and the last ones do.
     """
     bodies = polluters + [""] * (100_000 - len(polluters) - len(victims)) + victims
-    with open("large.suite", "w") as file:
-        tests = "".join(f"test t{n};call bump;{body};end;" for n, body in enumerate(bodies))
-        file.write(f"{COUNTER}global g;{tests}".replace(";", "\n"))
-
-    grouping, running = cpu_seconds("find", "--grouped"), cpu_seconds("run")
-    assert grouping < 2 + 30 * running, f"find took {grouping:.1f} s, and run {running:.1f} s"
-    found = pollution("find", "--grouped", "large.suite")
+    tests = "".join(f"test t{n};call bump;{body};end;" for n, body in enumerate(bodies))
+    write_suite(f"{COUNTER}global g;{tests}")
+    found = pollution("find", "--grouped")
+    expect_quick(SEARCH_BUDGET, [found], pollution("run"))
     assert found.returncode == 1
     for trial in re.split("  order:|  control:", found.stdout.split("\n\n")[0])[1:]:
         order, *outcomes = trial.strip().split("\n            -> ")
         write_order(order.split())
-        replayed = pollution("run", "large.suite", "--order", "large.order").stdout.splitlines()
+        replayed = pollution("run", "--order", "large.order").stdout.splitlines()
         assert replayed[-len(outcomes):] == outcomes
 
     return re.findall("^confirmed: (.*)$", found.stdout, re.MULTILINE)
