@@ -10,7 +10,7 @@ import ./machine { Machine }
 import ./pairs { Survey, try_pairs }
 import ./suite { TestId }
 import ./sweep { follow_sweeps, run_sweep }
-import ./verdict { Verdict, Victims, is_true_of }
+import ./verdict { Verdict, are_true_from, is_true_of }
 
 // Returns a verdict for each test, in the suite's order.
 pub fn find(machine: Machine) -> List<Verdict> {
@@ -22,47 +22,37 @@ pub fn find(machine: Machine) -> List<Verdict> {
     if verdict.dependencies.is_empty() { keeps_result_in_suite(machine, victim) }
   }
 
-  search(machine, :all)
+  search(machine, 0, machine.suite.tests.size)
 }
 
 // Returns the verdict that `find` gives this test, without the cost of searching for the others.
 pub fn find_for(machine: Machine, victim: TestId) -> Verdict {
   claim is_true_of(machine, victim, result)
 
-  search(machine, :only(victim))[victim]
+  search(machine, victim, 1)[0]
 }
 
-// Returns a verdict for each test. That of one that isn't sought has just its outcome alone.
-fn search(machine: Machine, victims: Victims) -> List<Verdict> {
-  claim result.size == machine.suite.tests.size
-  claim every victim, verdict in result { is_true_of(machine, victim, verdict) }
-  claim every victim, verdict in result {
-    if victims.has(victim) and verdict.dependencies.is_empty() {
-      keeps_result_in_suite(machine, victim)
-    }
+// Returns the verdicts on `count` of the suite's tests, from `first` on.
+fn search(machine: Machine, first: TestId, count: Size) -> List<Verdict> {
+  require first + count <= machine.suite.tests.size
+  claim result.size == count and are_true_from(machine, first, result)
+  claim every at, verdict in result {
+    if verdict.dependencies.is_empty() { keeps_result_in_suite(machine, first + at) }
   }
 
   survey = Survey.new(machine)
+  by_pairs = parallel.filled_by(count, at => try_pairs(machine, survey, first + at))
+
   tests = machine.all_tests()
-  by_pairs = parallel.map(tests, test => {
-    if victims.has(test) {
-      try_pairs(machine, survey, test)
-    } else {
-      Verdict { alone: survey.solos[test].outcome }
-    }
-  })
+  sweeps = [
+    run_sweep(machine, tests, first, by_pairs),
+    run_sweep(machine, tests.reversed(), first, by_pairs),
+  ]
+  var verdicts =
+    parallel.filled_by(count, at => follow_sweeps(machine, sweeps, first + at, by_pairs[at]))
 
-  sweeps = [run_sweep(machine, tests, by_pairs), run_sweep(machine, tests.reversed(), by_pairs)]
-  var verdicts = parallel.map(tests, test => {
-    if victims.has(test) {
-      follow_sweeps(machine, sweeps, test, by_pairs[test])
-    } else {
-      by_pairs[test]
-    }
-  })
-
-  try_each_last(machine, survey, sweeps[0], victims, edit verdicts)
-  try_each_last(machine, survey, sweeps[1], victims, edit verdicts)
+  try_each_last(machine, survey, sweeps[0], first, edit verdicts)
+  try_each_last(machine, survey, sweeps[1], first, edit verdicts)
   verdicts
 }
 

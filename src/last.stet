@@ -5,7 +5,7 @@ import ./pairs { Survey }
 import ./suite { TestId }
 import ./sweep { Sweep }
 import ./timeline { Timeline }
-import ./verdict { Verdict, Victims, dependency_among, is_true_of }
+import ./verdict { Verdict, are_true_from, dependency_among }
 
 // A timeline takes as long as dozens of whole runs, and keeps each word that each test touches. So
 // up to this many tests are tried last without one. The reports are the same either way.
@@ -15,29 +15,36 @@ const max_whole_runs = 32
 const max_histories_held = 64
 
 // Whether the later verdicts are true, and no victim has lost its reports.
-spec fn adds_true_reports(machine: Machine, earlier: [Verdict], later: [Verdict]) -> Bool {
-  later.size == earlier.size and every victim, verdict in later {
-    is_true_of(machine, victim, verdict)
-      and (earlier[victim].dependencies.is_empty() or not verdict.dependencies.is_empty())
-  }
+spec fn adds_true_reports(
+  machine: Machine,
+  first: TestId,
+  earlier: [Verdict],
+  later: [Verdict],
+) -> Bool {
+  later.size == earlier.size
+    and are_true_from(machine, first, later)
+    and every at, verdict in later {
+      earlier[at].dependencies.is_empty() or not verdict.dependencies.is_empty()
+    }
 }
 
-// Reports each sought test that has no report yet, if its result changes after the sweep's others.
+// The verdicts are on the tests from `first` on. Each of those that has no report gets one, if its
+// result changes after all the sweep's other tests.
 pub fn try_each_last(
   machine: Machine,
   survey: Survey,
   sweep: Sweep,
-  victims: Victims,
+  first: TestId,
   edit verdicts: [Verdict],
 ) {
   proved require survey.has_outcomes_of(machine)
-  proved require every victim, verdict in verdicts { is_true_of(machine, victim, verdict) }
-  claim adds_true_reports(machine, old verdicts, verdicts)
+  proved require are_true_from(machine, first, verdicts)
+  claim adds_true_reports(machine, first, old verdicts, verdicts)
 
   // The timeline's gap moves most cheaply between tests that make the same common changes.
   candidates = parallel.filter(survey.tests_by_crowd(), test => {
-    victims.has(test)
-      and verdicts[test].dependencies.is_empty()
+    verdicts.get(test - first) is some(verdict)
+      and verdict.dependencies.is_empty()
       and is_worth_trying_last(machine, survey, sweep, test)
   })
 
@@ -58,7 +65,7 @@ pub fn try_each_last(
       parallel.map(batch, victim => sweep.try_last(machine, victim, survey.passes_alone(victim)))
     }
 
-    add_reports(machine, survey, batch, histories, edit verdicts)
+    add_reports(machine, survey, batch, histories, first, edit verdicts)
   }
 }
 
@@ -68,11 +75,12 @@ fn add_reports(
   survey: Survey,
   tests: [TestId],
   histories: [List<TestId>?],
+  first: TestId,
   edit verdicts: [Verdict],
 ) {
   proved require survey.has_outcomes_of(machine)
-  proved require every victim, verdict in verdicts { is_true_of(machine, victim, verdict) }
-  claim adds_true_reports(machine, old verdicts, verdicts)
+  proved require are_true_from(machine, first, verdicts)
+  claim adds_true_reports(machine, first, old verdicts, verdicts)
 
   found = parallel.filled_by(tests.size, at => {
     (victim, history) = (tests[at], try histories[at])
@@ -80,11 +88,11 @@ fn add_reports(
   })
 
   for at, victim in tests {
-    invariant adds_true_reports(machine, old verdicts, verdicts)
+    invariant adds_true_reports(machine, first, old verdicts, verdicts)
 
     dependency = found[at] else continue
-    verdicts[victim].dependencies.push(dependency)
-    verdicts[victim].unconfirmed = none
+    verdicts[victim - first].dependencies.push(dependency)
+    verdicts[victim - first].unconfirmed = none
   }
 }
 

@@ -95,14 +95,15 @@ pub fn Sweep.try_last(self, machine: Machine, test: TestId, passes_alone: Bool) 
   if moved.steps[test].passed == passes_alone { none } else { moved.history(test) }
 }
 
-// `by_pairs` has each test's verdict from the search for pairs.
-pub fn run_sweep(machine: Machine, order: [TestId], by_pairs: [Verdict]) -> Sweep {
+// `by_pairs` has what the search for pairs concluded about the tests from `first` on.
+pub fn run_sweep(machine: Machine, order: [TestId], first: TestId, by_pairs: [Verdict]) -> Sweep {
   proved require every later in 0..order.size {
     every at in 0..later { order[at] != order[later] }
   }
 
   Sweep.new(machine, order, (test, shadow, trace) => {
-    by_pairs[test].dependencies.any(dependency => dependency.is_met_in(shadow, trace))
+    by_pairs.get(test - first) is some(verdict)
+      and verdict.dependencies.any(dependency => dependency.is_met_in(shadow, trace))
   })
 }
 

@@ -6,31 +6,27 @@ import ./shrink { shrink_order }
 import ./suite { TestId }
 import ./variable { Variable }
 
-// The tests whose dependencies are sought.
-pub type Victims = all | only(TestId)
-
-pub fn Victims.has(self, test: TestId) -> Bool {
-  match self {
-    :all => true
-    :only(victim) => test == victim
-  }
-}
-
 // A read of a word that doesn't have its fresh value.
 pub data LeftoverRead { variable: Variable, changed_by: TestId, line: Size }
 
 // What was learned about one test.
 pub data Verdict {
   alone: Outcome,
-  dependencies: List<Dependency> = [],  // This test is the victim of each.
-  unconfirmed: LeftoverRead? = none,    // The first leftover that it read, if it's nobody's victim.
-  orders_tried: Int = 0,                // NOTES.md says which orders are counted.
+  dependencies: List<Dependency>,  // This test is the victim of each.
+  unconfirmed: LeftoverRead?,      // The first leftover that it read, if it's nobody's victim.
+  orders_tried: Int,               // NOTES.md says which orders are counted.
 }
 
 pub spec fn is_true_of(machine: Machine, victim: TestId, verdict: Verdict) -> Bool {
   verdict.alone == machine.run_after([], victim).outcome
     and (verdict.dependencies.is_empty() or verdict.unconfirmed is none)
     and all_hold(machine, victim, verdict.dependencies)
+}
+
+// Whether these are true verdicts on the suite's tests from `first` on.
+pub spec fn are_true_from(machine: Machine, first: TestId, verdicts: [Verdict]) -> Bool {
+  first + verdicts.size <= machine.suite.tests.size
+    and every at, verdict in verdicts { is_true_of(machine, first + at, verdict) }
 }
 
 spec fn all_hold(machine: Machine, victim: TestId, dependencies: [Dependency]) -> Bool {
