@@ -2,6 +2,9 @@
 import server/scenarios { CommandResult, run_command, write_file }
 import ./main { login, refused, with_tool, write_suite }
 
+const cache_suite: Str = embed "../examples/cache.suite"
+const shuffled: Str = embed "../examples/shuffled.txt"
+
 const mail = """
   global requests; global retries = 3; global offline; global strict
   func count_request; load r15, requests; add r15, r15, 1; store requests, r15; end
@@ -155,19 +158,11 @@ test "with no cure and no need, explain prints how the victim fails alone" with 
 
 test "explain shows each leak of a chain, and not a harmless counter" with scenarios {
   with_tool(() => {
-    write_suite(
-      "cache",
-      """
-        global requests; global mode; global cache
-        func count_request; load r15, requests; add r15, r15, 1; store requests, r15; end
-        test sets_mode; store mode, 1; call count_request; end
-        test clears_mode; store mode, 0; end
-        test warms_cache; load r0, mode; store cache, r0; call count_request; end
-        test reads_cache; load r0, cache; call count_request; expect r0 == 0; end
-        test pings; call count_request; end
-        """,
+    write_file("cache", cache_suite)
+    write_file(
+      "shuffled",
+      each(shuffled, "sets_mode pings\r\n\twarms_cache\n\nreads_cache\nclears_mode"),
     )
-    write_file("shuffled", "sets_mode pings\r\n\twarms_cache\n\nreads_cache\nclears_mode")
     expect run_command("explain --order shuffled cache reads_cache") == CommandResult {
       exit_code: 1,
       stdout: """

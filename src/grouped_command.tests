@@ -1,18 +1,12 @@
 // What `pollution find --grouped` prints, and how it exits.
-import server/scenarios { CommandResult, run_command }
+import server/scenarios { CommandResult, run_command, write_file }
 import ./main { with_tool, write_suite }
+
+const retries_suite: Str = embed "../examples/retries.suite"
 
 test "a polluter's reports are merged with --grouped, and only then" with scenarios {
   with_tool(() => {
-    write_suite(
-      "s",
-      """
-        global retries = 3
-        test fails_fast; store retries, 0; end
-        test uploads; load r0, retries; expect r0 == 3; end
-        test downloads; load r0, retries; expect r0 > 0; end
-        """,
-    )
+    write_file("s", retries_suite)
     expect run_command("find --grouped s") == CommandResult {
       exit_code: 1,
       stdout: """

@@ -1,0 +1,5 @@
+sets_mode
+pings
+warms_cache
+reads_cache
+clears_mode
