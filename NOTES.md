@@ -28,8 +28,6 @@
 - A lone CR is refused even in a comment or at the end of the file. The message gives the line of the
   first, counted by LF.
 - A setup that fails makes the suite a bad one. It has the same step limit as a test.
-- The step limit is the only bound on a test's memory. At a hundredth of the highest, one test can take
-  0.4 GB in `run` and 1 GB in `find`.
 - The names in an `--order` file are separated by any of Unicode's white space. It has no comments.
   One byte order mark is ignored, at the very start of the file.
 - `run` may be given the same test twice. `explain` refuses that even after the victim.
@@ -53,8 +51,6 @@
   or else from the reverse.
 - Reports are sorted by the victim's place in the suite, and are the same on every run. A victim's
   pairs are sorted by the polluter's place.
-- A test that fails alone and is nobody's victim gets an `alone:` line, and doesn't affect the exit
-  code.
 - `--unconfirmed` gives one line for a test that isn't a victim: the first leftover that it reads in
   the forward run, or else in the backward one.
 - The count of suggested orders leaves out the runs of each test alone, the two runs of the whole

@@ -1,8 +1,16 @@
 # Test Pollution Finder
 
-Some tests pass alone and fail when the whole suite runs. `pollution` runs a suite on a small invented
-machine, records which test last changed each word of memory, and tries the orders that reads of those
-leftovers suggest. It reports the polluter, its victim, the variable and a short order that shows it.
+Some tests pass alone and fail when the whole suite runs, because an earlier test left something behind
+in memory. That earlier test is the *polluter*, and the one that it breaks is its *victim*. The
+`pollution` command finds such dependencies, and confirms each one by changing the order of the tests.
+
+The tests run on a small invented machine, whose memory is made of *words*. A word holds a 64-bit number
+or a pointer to a block of words on the heap, and each global variable is one word. The command records
+which test last changed each word, and tries the orders that reads of those leftovers suggest.
+
+## Finding dependencies
+
+Build the command, and then give `find` a suite:
 
     stet build -o tmp/pollution
     tmp/pollution find examples/shop.suite
@@ -16,90 +24,28 @@ The first of that suite's three reports is:
       control:  retries_by_default
                 -> retries_by_default passes
 
-The control is the same order without the polluter. A test that only passes after another is reported
-as `shows_profile needs logs_in`. To replay any order on a fresh machine, pass it to `run`, which
-takes the whole suite if you name no tests:
+The `variable:` line names the word that the polluter left changed and the victim read. The order shows
+the problem, and the control is the same order without the polluter. The order is short, in that the
+problem goes away without any one of its other tests, or without any stretch of them that ends just
+before the polluter. It needn't be the shortest that shows the problem.
+
+A test that only passes after another is a victim too, and its report says `shows_profile needs
+logs_in`. A test that fails alone and is nobody's victim gets an `alone:` line. With `--unconfirmed`,
+`find` also lists the tests that read a leftover but kept their result.
+
+To replay any order on a fresh machine, pass it to `run`, which takes the whole suite if you name no
+tests:
 
     tmp/pollution run examples/shop.suite fails_fast retries_by_default
 
 For a long order, give `--order FILE` in place of the tests, with white space between their names.
 
-An order is short in that the problem goes away without any one of its other tests, or without any
-stretch of them that ends just before the polluter. It needn't be the shortest that shows the problem.
-
-`find --unconfirmed` also lists the tests that read a leftover but kept their result.
-
 The exit code is 1 if `find` confirms a dependency, a test fails in `run` or the victim fails in
 `explain`. It's 2 for a bad command line, order or suite, 3 if output was lost, and otherwise 0.
 
-## Showing a polluter's victims together
-
-`find --grouped` merges the "pollutes" reports that have the same polluter and an order of two tests,
-so that there's one order to hand to `run`:
-
-    confirmed: fails_fast pollutes 2 tests
-      variable: retries, changed from 3 to 0 at line 3, read at line 6 by uploads
-      order:    fails_fast uploads downloads
-                -> uploads fails at line 7: 0 == 3 is false
-                -> downloads fails at line 11: 0 > 0 is false
-      control:  uploads downloads
-                -> uploads passes
-                -> downloads passes
-
-The victims are in the suite's order, and each variable is shown once, with its first victim. Merged
-reports come first. The other reports, the last lines and the exit code are as without the option.
-
-Victims can disturb each other, as when one puts the variable back or pollutes the next. Then only
-those that one order does show are merged, and the rest keep their own reports. NOTES.md has the rule.
-
-On four cores, 100,000 small tests with 30 polluters of the same 300 victims take under a second.
-
-## Explaining a failure
-
-`find` tries orders of its own. To learn why a test failed in the order that it really ran in, give
-`explain` that victim and then the order, as for `run`. It has to have the victim, and no test twice.
-
-    tmp/pollution explain examples/shop.suite retries_by_default
-    tmp/pollution explain --order shuffled.txt cache.suite reads_cache
-
-It prints the victim's outcome, which is all if it passes. Otherwise it goes on:
-
-    reads_cache fails at line 24: 1 == 0 is false
-
-    confirmed: warms_cache pollutes reads_cache
-      variable: cache, changed from 0 to 1 at line 18, read at line 22
-      via:      sets_mode: mode, changed from 0 to 1 at line 10, read at line 17 by warms_cache
-      order:    sets_mode warms_cache reads_cache
-                -> reads_cache fails at line 24: 1 == 0 is false
-      control:  sets_mode reads_cache
-                -> reads_cache passes
-
-    cure: leave out warms_cache
-
-Without the cure's tests the victim passes in your order, and with any one put back it fails. Each of
-them gets a report, whose short order is drawn from yours. A `via:` line shows why another test is
-needed there: a change that it left, and a read of it in the order or else in the control. The reader
-is the victim, unless the line ends with "by". Each line prefers a word that, once it's put back, makes
-the later tests end just as they would without the test that changed it.
-
-There's a cure just when the victim would pass alone, or straight after some start of your order, or
-in one of its "needs" orders from `find` whose tests all ran before it in that sequence. Otherwise
-you get its "needs" reports, or else its `alone:` line.
-
-On four cores, an order of 100,000 small tests that share a counter, with 30 polluters, takes under
-3 s. These shapes are slower:
-- The cure is large. Each of its tests takes a few runs of the order, so 1,000 polluters among 100,000
-  tests take 10 to 15 s, and 5,000 among 10,000 take 5 s.
-- Many more tests would fail the victim, but others clean up after them. If a third of those 100,000
-  do, that takes 5 s, or 14 s if each test also changes a global of its own.
-- The reports' orders are long. That's cubic: 1,000 tests that drain a pool of 500 take 11 s, or
-  25 s if they share a counter too.
-- The victim fails alone, is slow, and shares a word such as a counter with the rest. It's then run
-  after each test until it passes. One that spins for 1,000,000 steps takes 26 s after 5,000 tests.
-- The victim passes after no start of the order. The whole suite is then searched as by `find`, but for
-  that victim only, so it's slow if the victim needs a long order.
-
 ## Writing a suite
+
+A suite is a text file in the machine's assembly language:
 
     # A comment runs to the end of its line.
     limit 5000              # Optional: the steps that a test may take, 1,000,000 by default
@@ -123,9 +69,9 @@ On four cores, an order of 100,000 small tests that share a counter, with 30 pol
 
 Lines end in LF or CR LF, and a suite with any other CR is refused.
 
-A word holds a 64-bit number or a pointer to a heap block. Each test starts with its registers, `r0`
-to `r15`, at 0 and its stack empty. Globals and the heap carry over, even from a test that fails.
-Below, R is a register, and A and B are registers or decimal numbers.
+Each test starts with its registers, `r0` to `r15`, at 0 and its stack empty. Globals and the heap
+carry over, even from a test that fails. Below, R is a register, and A and B are registers or decimal
+numbers.
 
 | Instruction | What it does |
 |-|-|
@@ -144,13 +90,75 @@ A test also fails if it mixes up numbers and pointers, uses a block that's freed
 for a block of no words, divides by 0, pops an empty stack or runs out of steps. Each instruction is a
 step, and so are `end` and each word allocated. The limit can be up to 1,000,000,000.
 
+## Showing a polluter's victims together
+
+`find --grouped` merges the "pollutes" reports that have the same polluter and an order of two tests,
+so that there's one order to hand to `run`:
+
+    tmp/pollution find --grouped examples/retries.suite
+
+That suite's two reports become this one:
+
+    confirmed: fails_fast pollutes 2 tests
+      variable: retries, changed from 3 to 0 at line 3, read at line 6 by uploads
+      order:    fails_fast uploads downloads
+                -> uploads fails at line 7: 0 == 3 is false
+                -> downloads fails at line 11: 0 > 0 is false
+      control:  uploads downloads
+                -> uploads passes
+                -> downloads passes
+
+The victims are in the suite's order, and each variable is shown once, with its first victim. Merged
+reports come first. The other reports, the last lines and the exit code are as without the option.
+
+Victims can disturb each other, as when one puts the variable back or pollutes the next. Then only
+those that one order does show are merged, and the rest keep their own reports. NOTES.md has the rule.
+
+## Explaining a failure
+
+`find` tries orders of its own. To learn why a test failed in the order that it really ran in, give
+`explain` that victim and then the order, as for `run`. The order has to have the victim, and no test
+twice. The first of these uses the suite's own order, and the second takes one from a file:
+
+    tmp/pollution explain examples/shop.suite retries_by_default
+    tmp/pollution explain --order examples/shuffled.txt examples/cache.suite reads_cache
+
+If the victim passes, `explain` just says so. Otherwise it looks for a *cure*, which is a set of tests
+to leave out. The second command prints:
+
+    reads_cache fails at line 24: 1 == 0 is false
+
+    confirmed: warms_cache pollutes reads_cache
+      variable: cache, changed from 0 to 1 at line 18, read at line 22
+      via:      sets_mode: mode, changed from 0 to 1 at line 10, read at line 17 by warms_cache
+      order:    sets_mode warms_cache reads_cache
+                -> reads_cache fails at line 24: 1 == 0 is false
+      control:  sets_mode reads_cache
+                -> reads_cache passes
+
+    cure: leave out warms_cache
+
+Without the cure's tests the victim passes in your order, and with any one put back it fails. Each of
+them gets a report, whose short order is drawn from yours. A `via:` line shows why another test is
+needed there: a change that it left, and a read of it in the order or else in the control. The reader
+is the victim, unless the line ends with "by". Each line prefers a word that, once it's put back, makes
+the later tests end just as they would without the test that changed it.
+
+There's a cure just when one of these is true of the victim:
+- It passes alone.
+- It passes straight after some start of your order, which has to end before the victim.
+- It passes in one of its "needs" orders from `find`, whose tests all ran before it in that sequence.
+
+Otherwise you get its "needs" reports as `find` prints them, or else its `alone:` line.
+
 ## How `find` searches
 
 1. Each test runs alone. If one changes a word that another reads, that pair is worth trying, and one
    run settles all the suspects that leave the victim the same values, whatever scratch blocks they
    used. This finds every dependency between two tests, whatever their places in the suite.
-2. The suite runs forward and backward. If a test's result changes, the shadow table leads back to the
-   tests behind it, and that order is shrunk until it's short.
+2. The suite runs forward and backward. If a test's result changes, the record of which test last
+   changed each word, called the shadow table, leads back to the tests behind it. That order is then
+   shrunk until it's short.
 3. Each test that has no report yet is tried last: after all the others in the suite's order, and then
    in reverse. If its result changes, that order is shrunk in the same way. Two kinds of test are
    passed over. One changes its result when it runs twice in a row on a fresh machine. The other, for
@@ -160,30 +168,11 @@ step, and so are `end` and each word allocated. The limit can be up to 1,000,000
 So a dependency that takes three or more tests can still be missed, with exit code 0. That happens if
 it needs some other order, or a test between them undoes it, or its victim is passed over in step 3.
 
-On four cores, 100,000 small tests with 1,000 polluters take under a second, even if they all share a
-counter or a cache. If most of them aren't passed over in step 3, the time still grows in step with
-the suite: under a second with one counter, and 7 s with a mix of six shared words. If more than 32
-are tried last in one direction, that takes about 100 bytes for each word that each test touches.
-If they all advance a counter that wraps at ten, and a victim fails on nine, `find` and `explain` each
-print an order of ten tests in under a second.
-
-These shapes are slower:
-- Many tests read a word that many change, and few of them leave memory alike. That's quadratic: 5,000
-  tests that each leave one global a different value take 2 s.
-- Many victims need a longer order, and share a word such as a counter with the rest. That's quadratic
-  too, and 5,000 take 1.5 s, or 6 s if they only show when they're tried last.
-- Many tests are tried last, and leaving out each changes what the later tests read in a way of its
-  own, as when each adds a different amount to a running total. That's quadratic: 5,000 take 4 s.
-- The orders are long. That's cubic: 1,000 tests that drain a pool of 500 take 13 s, and twice as
-  many with twice the pool take eight times as long.
-- A victim depends on a counter that wraps, and also on one test far into the suite. The tests before
-  that one may all stay in the order. That's quadratic: 10,000 take 22 s, as they do in `explain`.
-- One test changes a large table, and many victims each read their own part of it. That's quadratic:
-  5,000 take 7 s.
-
 ## What's proved, and what's only tested
 
-Proved of what `find`'s search returns, for any suite on which it finishes:
+`stet prove` checks the proofs, and `stet test --scripts` runs the tests.
+
+The following is proved of what `find`'s search returns, for any suite on which it finishes:
 - Every test is run alone, and its outcome there is the one that `run` works out.
 - Every dependency has two orders that differ only by the polluter, in which the victim passes once
   and fails once, with the outcomes that `run` works out for those orders. This holds because both
@@ -199,7 +188,7 @@ Proved of what `find`'s search returns, for any suite on which it finishes:
 
 All of that holds for reports from step 3 too, but which tests get one there is only tested.
 
-Proved of what `--grouped` makes of those dependencies:
+The following is proved of what `--grouped` makes of those dependencies:
 - Each is either merged or keeps its own report, and never both. None is merged twice or made up, and
   only "pollutes" reports with an order of two tests are merged.
 - A polluter has at most one merged report, with two victims or more. Each fails in its order and
@@ -210,7 +199,7 @@ Proved of what `--grouped` makes of those dependencies:
 
 Merging nothing would meet all of that. Which reports are merged is only tested.
 
-Proved of what `explain` works out, for any order on which it finishes:
+The following is proved of what `explain` works out, for any order on which it finishes:
 - The victim's outcome is the one that it has in that order. A cure is looked for just when it fails.
 - The victim passes without the cure's tests, which is checked by a run on every call. It fails if any
   one of them is put back.
@@ -223,7 +212,7 @@ Proved of what `explain` works out, for any order on which it finishes:
   or in the control. The name, values and line numbers are from that run.
 - A victim that gets no cure fails alone, and its "needs" reports hold as `find`'s do.
 
-Proved of the machine:
+The following is proved of the machine:
 - To a running test, memory acts as one flat array: a load gives the last value stored. Of the words
   that are older than the test, the last write is noted with its line, and so is the first read,
   unless the test had written the word by then.
@@ -236,26 +225,55 @@ anything is turned into text or an exit code. They don't say what an instruction
 proved to reproduce on this program's own machine, and only tested to do so on the one that's
 described above.
 
-Only tested, on thousands of random suites with nested and cyclic blocks, loops, recursion and step
-limits. What's printed is compared with a second, plain machine that runs a suite from its text
-(src/reference.tests):
-- The assembler, the setup and the instructions: each outcome, with its line and its reason.
-- That no pair of tests is missed, that no order repeats a test, and that the variable is chosen as
-  NOTES.md says. The proof would allow any change that the victim read, even a harmless one.
-- That a test with no other report gets one just when its result changes as it's tried last and it
-  isn't passed over, and that the order comes from that run. The faster way of trying many tests
-  last (src/timeline.stet) is compared with whole runs.
-- The wording and order of the reports, the `unconfirmed:` and `alone:` lines, and the counts of tests
-  and dependencies. A few such suites go through the whole command, for its exit codes.
-- That `--grouped` merges just the victims that NOTES.md says, and the same ones if tests allocate
-  unused blocks. Their sequence, which of them get a `variable:` line, and all of its wording.
-- That `explain` gives a cure in each case that's listed above and no other, and otherwise prints just
-  what `find` does about the victim. That its cure and its orders are drawn from the given order, in
-  sequence, with the polluter just before a victim that passes alone. Which word and which read each
-  line names, including that a word is preferred if it acts like leaving its test out, and all of its
-  wording.
+The rest is only tested. Most of those tests take thousands of random suites, with nested and cyclic
+blocks, loops, recursion and step limits. They compare what's printed with a second, plain machine that
+runs a suite from its text (src/reference.tests), and check these things:
+- The assembler, the setup and the instructions give the right outcome, with its line and its reason.
+- No pair of tests is missed, no order repeats a test, and the variable is chosen as NOTES.md says. The
+  proof would allow any change that the victim read, even a harmless one.
+- A test with no other report gets one just when its result changes as it's tried last and it isn't
+  passed over, and the order comes from that run. The faster way of trying many tests last
+  (src/timeline.stet) is compared with whole runs.
+- The reports have the right wording and sequence. The `unconfirmed:` and `alone:` lines are right, and
+  so are the counts of tests and dependencies. A few such suites go through the whole command, for its
+  exit codes.
+- `--grouped` merges just the victims that NOTES.md says, and the same ones if tests allocate unused
+  blocks. Their sequence, their `variable:` lines and all of the wording are right.
+- `explain` gives a cure in each case that's listed above and no other, and otherwise prints just what
+  `find` does about the victim. Its cure and its orders are drawn from the given order, in sequence,
+  with the polluter just before a victim that passes alone. Each line names the right word and read, in
+  the right wording, and prefers a word that acts like leaving its test out.
 
 Random line ends check that a lone CR is refused. Examples check the other errors for a bad suite or
 order, the count of suggested orders, and when a victim of a pair gets a longer order too. That the
 search as a whole neither crashes nor hangs is only tested, on damaged, random and large suites, and
 for `explain` and `--grouped` on random and large ones.
+
+## Speed and memory
+
+On four cores, 100,000 small tests that share a counter take `find` under a second with 1,000 polluters.
+With 30 polluters, they take `find --grouped` under a second too, and `explain` under 3 s. These shapes
+are slower. Many of them take quadratic time, and long orders take cubic time.
+
+| Shape of suite | Command | Time |
+|-|-|-|
+| 30,000 tests each fill three slots of a cache of 64. | `find` | 10 s |
+| 5,000 tests each leave a different value in one global that they read. | `find` | 2 s |
+| 10,000 tests each pollute their own word of a table, which one victim checks. | `find` | 25 s |
+| One test changes a large table, and 5,000 victims each read their own part. | `find` | 7 s |
+| Three polluters have 300 victims that spin until the default step limit. | `find` | 8 s |
+| 5,000 victims share a counter, and need orders of three or more tests. | `find` | 1.5 to 6 s |
+| 100,000 tests share six words, and most have to be tried last. | `find` | 7 s |
+| 5,000 tests are tried last, and each adds a different amount to a total. | `find` | 4 s |
+| The orders are long, as when 1,000 tests drain a pool of 500. | both | 11 to 25 s |
+| A victim depends on a counter that wraps, and on one test far into 10,000. | both | 22 s |
+| The cure is large, with 1,000 polluters among 100,000 tests. | `explain` | 10 to 15 s |
+| A third of 100,000 tests would fail the victim, but others clean up after them. | `explain` | 5 to 14 s |
+| The victim spins until the default limit when alone, and shares a counter with 5,000 tests. | `explain` | 26 s |
+
+If the victim passes after no start of the order, `explain` also searches for it as `find` does.
+
+Memory grows with what tests leave behind: 10,000 tests that share a lazily filled table of 1,024 words
+take `find` 760 MB. Trying more than 32 tests last takes about 100 bytes for each word that each test
+touches. Only the step limit bounds one test's memory. At a hundredth of the highest limit, a test that
+keeps growing a linked list takes 0.4 GB in `run` and 1 GB in `find`.
