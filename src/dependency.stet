@@ -4,7 +4,7 @@ import ./culprit { Experiment }
 import ./leak { Leak }
 import ./machine { Machine }
 import ./processor { Outcome }
-import ./shadow { Address, Shadow, Trace, Word }
+import ./shadow { Shadow, Trace }
 import ./suite { TestId }
 
 // An order, and the outcome of its last test.

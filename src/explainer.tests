@@ -4,7 +4,7 @@ import ./finder { find }
 import ./helpers { after_label, boot }
 import ./printed { PrintedFindings, PrintedReport, names_after, paragraphs_of }
 import ./random_suites { ledger_suite, random_suite, relay_suite, session_suite, wrapping_suite }
-import ./reference { Reference, words_of }
+import ./reference { Reference }
 import ./report { explanation_text, findings_text }
 
 // A suite, the tests that ran before the victim, and what find prints about the victim.

@@ -1,9 +1,9 @@
 import ./finder { find }
-import ./helpers { after_label, boot }
+import ./helpers { boot }
 import ./phrases { outcome_text }
 import ./printed { PrintedFindings, PrintedReport }
 import ./random_suites { crowded_suite, random_suite, replacing_suite, with_unused_blocks }
-import ./reference { Reference, words_of }
+import ./reference { Reference }
 import ./report { findings_text }
 
 // The polluter takes up lines 4 to 7.

@@ -6,7 +6,7 @@
 import ./crowds { Crowds, Suspect }
 import ./dependency { Dependency, confirm }
 import ./machine { Machine, Run }
-import ./shadow { Address, Shadow, Trace, Word }
+import ./shadow { Address, Trace, Word }
 import ./solo { Solo, run_each_alone }
 import ./suite { TestId }
 import ./verdict { Verdict, is_true_of }

@@ -5,7 +5,7 @@ import ./group { Group, keeps_own_report, merged_pairs }
 import ./link { Link }
 import ./machine { Machine }
 import ./phrases { leak_text, outcome_text, variable_text }
-import ./processor { Fault, Outcome }
+import ./processor { Outcome }
 import ./suite { TestId }
 import ./verdict { LeftoverRead, Verdict }
 

@@ -4,7 +4,7 @@ import ./finder { find }
 import ./helpers { after_label, boot }
 import ./printed { PrintedFindings, PrintedReport }
 import ./random_suites { random_suite, relay_suite, wrapping_suite }
-import ./reference { Change, Reference, Role, words_of }
+import ./reference { Change, Reference, Role }
 
 // Runs a random order, in which tests may repeat, and returns its lines once they've been checked.
 fn check_run(seed: u64) -> List<Text> {
